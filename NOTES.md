@@ -1,0 +1,23 @@
+# Notes
+
+## Open questions
+SPEC.md leaves these open. Each has the answer that the program takes for now.
+- **Who is a senior?** A returning pupil whom the matron marks as willing, and only for newcomers in
+  an earlier year than hers. So a willing girl in year 4 isn't a senior to a newcomer in year 5.
+- **When would two girls "both rather be together"?** When each ranks the other above everyone in
+  her own room. The other mutual wishes that weren't met are listed after those pairs.
+- **Which lists are posted?** Only the bed lists. The report shows wishes, so it's for the matron.
+- **What if two girls wish for each other and are also to be kept apart?** The request wins, and the
+  report leaves the pair out, so that nobody is prompted to put them together.
+- **How far apart is "apart"?** In different rooms, which may be next door to each other.
+- **How few moves are "few"?** One in ten of the settled girls, or two if that's more. The matron can
+  choose another number. A need, a request or a senior for a newcomer can take it higher.
+
+## Rules that must always hold
+1. Every pupil has exactly one bed, and nobody shares one.
+2. A girl who needs a low bunk or the ground floor has it.
+3. Two girls who are to be kept apart never share a room. If that can't be done, there are no lists.
+4. The posted lists never show a request to be kept apart.
+5. No room holds a newcomer without a senior, unless the report says so.
+6. The report names every two girls who would both rather be together, unless they're kept apart.
+7. The matron is never told that no plan exists when one does.
