@@ -1,0 +1,51 @@
+// The command: it reads the matron's sheets, and prints what the other modules make of them.
+import cli
+import io
+import ./beds_sheet
+import ./sheet
+
+// Forms dormitory rooms from the pupils' wishes.
+data Options {
+  beds: cli.File,  // a CSV file with the columns room, floor, bed, bunk
+}
+
+Options is cli.Cli { beds as "BEDS" }
+
+table Trouble | exit_code: u8 {
+  bad_input   | 2
+  lost_output | 3
+}
+
+data Stop { trouble: Trouble, messages: List<Text> }
+
+fn load<T: Owned>(file: cli.File, parse: fn([u8]) -> T fails sheet.Mistakes) -> T {
+  bytes = io.read(file.path()) catch e {
+    fail Stop { trouble: :bad_input, messages: [e.unquoted()] }
+  }
+
+  parse(bytes) catch mistakes {
+    messages = mistakes.all.map(mistake => "{file.path()}, row {mistake.row}: {mistake.message}")
+    fail Stop { trouble: :bad_input, messages }
+  }
+}
+
+fn print(text: Str) {
+  io.with_stdout(add => add(text)) catch e {
+    fail Stop { trouble: :lost_output, messages: [e.unquoted()] }
+  }
+}
+
+fn run(options: Options) {
+  building = load(options.beds, bytes => beds_sheet.read(bytes))
+  print("{building.beds.size.with_noun("bed", "beds")}\n")
+}
+
+fn main() -> u8 {
+  options = cli.read<Options>("roommates") catch e { return cli.report(e) }
+  run(options) catch stop {
+    for message in stop.messages { io.print_error("roommates: {message}") }
+    return stop.trouble.exit_code
+  }
+
+  0
+}

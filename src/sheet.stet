@@ -1,0 +1,113 @@
+// Reads a CSV file that a person keeps in a spreadsheet, and says which rows are wrong.
+import csv
+import unicode
+
+// `row` is the number that a spreadsheet shows beside the row.
+pub data Mistake { row: Int, message: Text }
+pub data Mistakes { all: List<Mistake> }
+
+// What's wrong with the row that is being read.
+pub data BadRow { message: Text }
+
+pub type Row { pub readonly number: Size, cells: Map<Text, Text> }
+pub type Sheet { pub readonly headings: List<Text>, pub readonly rows: List<Row> }
+
+// Returns what two spellings of a name have in common, if they differ only in case or spacing.
+pub fn key(name: Str) -> Text { unicode.name_key(tidy(name)) }
+
+fn tidy(cell: Str) -> Text { unicode.words(cell).map(word => "{word}").join(" ") }
+
+pub fn mistake_in(row: Int, message: Str) -> Mistakes {
+  Mistakes { all: [Mistake { row, message }] }
+}
+
+// The sheet has to have all of the `required` headings, so that a misspelled one can't hide a
+// column.
+pub fn read(bytes: [u8], required: [Str]) -> Sheet {
+  text = bytes.utf8() else fail mistake_in(1, "the file isn't UTF-8 text: save it as \"CSV UTF-8\"")
+  lines = filled_lines(text) catch e { fail mistake_in(e.line, e.kind.message().text()) }
+  [(heading_row, first), ..] = lines else fail mistake_in(
+    1,
+    "the file is empty, but needs the headings {required.map(name => "{name}").join(", ")}",
+  )
+
+  headings = first.map(heading => key(heading))
+  for name in required {
+    count = headings.count(heading => heading == name)
+    if count == 0 {
+      fail mistake_in(heading_row, "no column is headed \"{name}\"")
+    }
+
+    if count > 1 {
+      fail mistake_in(heading_row, "more than one column is headed \"{name}\"")
+    }
+  }
+
+  Sheet { rows: lines[1..].map(((number, cells)) => row_under(headings, number, cells)), headings }
+}
+
+// Only the headings decide the separator, since the cells below them have lists with semicolons.
+fn separator_of(text: Str) -> csv.Separator {
+  csv.guess_separator(text.split('\n').first_where(line => not line.is_blank()) else "")
+}
+
+fn filled_lines(text: Str) -> List<(Size, List<Text>)> {
+  var reader = csv.reader(text, separator_of(text)), lines = List<(Size, List<Text>)>()
+  while reader.next() {
+    cells = reader.row.map(cell => tidy(csv.unescape_formula(cell)))
+    if cells.any(cell => not cell.is_empty()) { lines.push((reader.row_number, cells)) }
+  }
+
+  lines
+}
+
+fn row_under(headings: [Text], number: Size, cells: [Text]) -> Row {
+  var row = Row { number, cells: Map() }
+  for at, cell in cells {
+    if cell.is_empty() { continue }
+    if at >= headings.size or headings[at].is_empty() {
+      fail mistake_in(
+        number,
+        "a cell has no heading: put ; between the items of a list, not a comma",
+      )
+    }
+
+    row.cells[headings[at]] = cell
+  }
+
+  row
+}
+
+// Reads every row, and fails with the mistakes in all of them, so they can be mended in one go.
+pub fn Sheet.each_row(self, read_row: fn(Row) fails BadRow) {
+  var all = List<Mistake>()
+  for row in @rows {
+    read_row(row) catch bad { all.push(Mistake { row: row.number, message: bad.message }) }
+  }
+
+  if not all.is_empty() { fail Mistakes { all } }
+}
+
+// A row may leave off its last cells, which are then blank.
+pub fn Row.cell(self, heading: Str) -> Text { @cells.get(heading) else "" }
+
+pub fn Row.items(self, heading: Str) -> List<Text> {
+  @cell(heading).split(';').map(item => tidy(item)).filter(item => not item.is_empty())
+}
+
+// Returns a cell that will be printed as the name of a pupil, a room or a bed.
+pub fn Row.label(self, heading: Str) -> Text {
+  label = @cell(heading)
+  if label.is_empty() { fail BadRow { message: "\"{heading}\" is blank" } }
+  for character in label.chars {
+    if character.is_unsafe_to_print() {
+      fail BadRow { message: "\"{heading}\" has a character that can't be printed" }
+    }
+  }
+
+  label
+}
+
+pub fn Row.unexpected(self, heading: Str, expected: Str) -> BadRow {
+  BadRow { message: "\"{heading}\" should be {expected}, not \"{@cell(heading)}\"" }
+}
