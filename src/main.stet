@@ -2,14 +2,17 @@
 import cli
 import io
 import ./beds_sheet
+import ./pupils_sheet
 import ./sheet
 
 // Forms dormitory rooms from the pupils' wishes.
 data Options {
   beds: cli.File,  // a CSV file with the columns room, floor, bed, bunk
+  // a CSV file with the columns name, year, role, study, needs, wishes, room, bed
+  pupils: cli.File,
 }
 
-Options is cli.Cli { beds as "BEDS" }
+Options is cli.Cli { beds as "BEDS", pupils as "PUPILS" }
 
 table Trouble | exit_code: u8 {
   bad_input   | 2
@@ -37,7 +40,8 @@ fn print(text: Str) {
 
 fn run(options: Options) {
   building = load(options.beds, bytes => beds_sheet.read(bytes))
-  print("{building.beds.size.with_noun("bed", "beds")}\n")
+  hostel = load(options.pupils, bytes => pupils_sheet.read(bytes, building))
+  print("{hostel.pupils.size} pupils, {hostel.beds.size} beds\n")
 }
 
 fn main() -> u8 {

@@ -10,22 +10,30 @@ const beds = """
   Simba,1,3,low
   """
 
+const pupils = """
+  name,year,role,study,needs,wishes,room,bed
+  Asha,4,senior,19:00-22:00,,Rehema,Simba,2
+  Neema,1,new,19:00-21:00,,Zuri,,
+  Rehema,3,,19:00-22:00,low;ground,Asha,Tembo,1
+  Zuri,1,new,19:00-21:00,low,Neema,,
+  """
+
 fn with_tool(scene: fn()) {
-  scenarios.run(main, autostart: false, files: [("beds", beds)], scene)
+  scenarios.run(main, autostart: false, files: [("beds", beds), ("pupils", pupils)], scene)
 }
 
-test "counts the beds" with scenarios {
+test "counts the pupils and the beds" with scenarios {
   with_tool(() => {
-    expect run_command("beds") == CommandResult { stdout: "5 beds\n" }
+    expect run_command("beds pupils") == CommandResult { stdout: "4 pupils, 5 beds\n" }
   })
 }
 
 test "names the file and the row of a mistake" with scenarios {
   with_tool(() => {
-    expect run_command("none")
+    expect run_command("none pupils")
       == CommandResult { exit_code: 2, stderr: "roommates: none: no such file or folder\n" }
     write_file("beds", "room,floor,bed,bunk\nTembo,0,,low\n")
-    expect run_command("beds")
+    expect run_command("beds pupils")
       == CommandResult { exit_code: 2, stderr: "roommates: beds, row 2: \"bed\" is blank\n" }
   })
 }

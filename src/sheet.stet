@@ -15,6 +15,13 @@ pub type Sheet { pub readonly headings: List<Text>, pub readonly rows: List<Row>
 // Returns what two spellings of a name have in common, if they differ only in case or spacing.
 pub fn key(name: Str) -> Text { unicode.name_key(tidy(name)) }
 
+// Returns the position of each name, by its key.
+pub fn index(names: [Text]) -> Map<Text, Size> {
+  var positions = Map<Text, Size>()
+  for at, name in names { positions[key(name)] = at }
+  positions
+}
+
 fn tidy(cell: Str) -> Text { unicode.words(cell).map(word => "{word}").join(" ") }
 
 pub fn mistake_in(row: Int, message: Str) -> Mistakes {

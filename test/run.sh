@@ -3,4 +3,5 @@
 set -eu
 
 printf 'room,floor,bed,bunk\nTembo,0,1,low\n' > beds.csv
-"$PROGRAM" beds.csv | grep -qx '1 bed'
+printf 'name,year,role,study,needs,wishes,room,bed\nAsha,2\n' > pupils.csv
+"$PROGRAM" beds.csv pupils.csv | grep -qx '1 pupils, 1 beds'

@@ -1,0 +1,108 @@
+// Reads the sheet of pupils, which has a row for each girl.
+import ./hostel { Building, Hostel, Needs, Pupil, Role }
+import ./sheet { BadRow, Row }
+import ./study
+
+pub fn read(bytes: [u8], building: Building) -> Hostel {
+  roll = sheet.read(bytes, ["name", "year", "role", "study", "needs", "wishes", "room", "bed"])
+
+  // A wish may name a girl whose row comes later.
+  var girl_by_key = Map<Text, Size>()
+  for girl, row in roll.rows {
+    _ = girl_by_key.get_or_insert(sheet.key(row.cell("name")), girl)
+  }
+
+  room_by_key = sheet.index(building.rooms.map(room => room.name))
+
+  var pupils = List<Pupil>(), taken_beds = Set<Size>()
+  roll.each_row(row => {
+    name = row.label("name")
+    if name.has(';') { fail BadRow { message: "a name can't have ; in it" } }
+    girl = girl_by_key.get(sheet.key(name)) else panic("every row's name was listed")
+    if roll.rows[girl].number != row.number {
+      fail BadRow {
+        message: "{name} is in row {roll.rows[girl].number} too: tell them apart by a fuller name",
+      }
+    }
+
+    home_room = room_in(row, room_by_key)
+    home_bed = bed_in(row, building, home_room)
+    if home_bed is some(bed) and not taken_beds.add(bed) {
+      fail BadRow { message: "an earlier row has another girl in this bed" }
+    }
+
+    pupils.push(Pupil {
+      name,
+      year: year_in(row),
+      role: role_in(row),
+      study: hours_in(row),
+      needs: needs_in(row),
+      wishes: wishes_in(row, girl, girl_by_key),
+      home_room,
+      home_bed,
+    })
+  })
+
+  Hostel { rooms: building.rooms, beds: building.beds, pupils }
+}
+
+fn year_in(row: Row) -> Size {
+  if row.cell("year").to_int() is some(number) and Size.of(number) is some(year) { return year }
+  fail row.unexpected("year", "a number such as 1")
+}
+
+fn role_in(row: Row) -> Role {
+  match sheet.key(row.cell("role")) {
+    "new" | "newcomer" => :newcomer
+    "senior" => :senior
+    "" | "returning" => :returning
+    else => fail row.unexpected("role", "new, senior or blank")
+  }
+}
+
+fn hours_in(row: Row) -> study.Hours {
+  study.parse(row.items("study")) else fail row.unexpected("study", "hours such as 19:00-21:30")
+}
+
+fn needs_in(row: Row) -> Needs {
+  var needs = Needs {}
+  for need in row.items("needs") {
+    match sheet.key(need) {
+      "low" | "low bunk" => needs.low_bunk = true
+      "ground" | "ground floor" => needs.ground_floor = true
+      else => fail row.unexpected("needs", "low, ground, low;ground or blank")
+    }
+  }
+
+  needs
+}
+
+fn wishes_in(row: Row, girl: Size, girl_by_key: Map<Text, Size>) -> List<Size> {
+  var wishes = Set<Size>()
+  for name in row.items("wishes") {
+    friend = girl_by_key.get(sheet.key(name))
+      else fail BadRow { message: "she wishes for \"{name}\", but no pupil has that name" }
+    if friend == girl { fail BadRow { message: "she wishes for herself" } }
+    if not wishes.add(friend) { fail BadRow { message: "she wishes for {name} twice" } }
+  }
+
+  wishes.keys()
+}
+
+fn room_in(row: Row, room_by_key: Map<Text, Size>) -> Size? {
+  name = row.cell("room")
+  if name.is_empty() { return none }
+  room = room_by_key.get(sheet.key(name))
+    else fail BadRow { message: "there's no room {name}: if it has closed, blank her room and bed" }
+  room
+}
+
+fn bed_in(row: Row, building: Building, home_room: Size?) -> Size? {
+  name = row.cell("bed")
+  if name.is_empty() { return none }
+  room = home_room else fail BadRow { message: "she has a bed but no room" }
+  key = sheet.key(name)
+  bed = building.rooms[room].beds.first_where(each => sheet.key(building.beds[each].name) == key)
+    else fail BadRow { message: "room {building.rooms[room].name} has no bed {name}" }
+  bed
+}

@@ -1,0 +1,64 @@
+import ./beds_sheet
+
+fn pupils(rows: Str) -> List<Pupil> {
+  building = beds_sheet.read("room,floor,bed,bunk\nTembo,0,1,low\nSimba,1,1,low\nSimba,1,2,high")
+  read("name,year,role,study,needs,wishes,room,bed\n{rows}", building).pupils
+}
+
+fn mistakes(rows: [Text]) -> List<Text> {
+  _ = pupils(rows.join("\n")) catch e { return e.all.map(it => "{it.row}: {it.message}") }
+  []
+}
+
+test "reads each column" {
+  [asha, neema, zuri] = pupils(
+    "Asha,4,Senior,19:00-21:00,Low bunk; ground,zuri;NEEMA,simba,2\nNeema,1,new\nZuri,2,,,ground,,Tembo"
+  ) else panic("there are three rows")
+  expect asha == Pupil {
+    name: "Asha",
+    year: 4,
+    role: :senior,
+    study: study.parse(["19:00-21:00"]) else panic("those are hours"),
+    needs: Needs { low_bunk: true, ground_floor: true },
+    wishes: [2, 1],
+    home_room: 1,
+    home_bed: 2,
+  }
+
+  expect neema.role == :newcomer and neema.needs == Needs {} and neema.home_room is none
+  expect zuri.role == :returning and zuri.needs == Needs { ground_floor: true }
+  expect zuri.home_room == 0 and zuri.home_bed is none
+}
+
+test "reports every cell that can't be read" {
+  expect mistakes(["A,one", "B,-1", "C,1,prefect", "D,1,,late", "E,1,,,lower", "F;G,1", ",1"]) == [
+    "2: \"year\" should be a number such as 1, not \"one\"",
+    "3: \"year\" should be a number such as 1, not \"-1\"",
+    "4: \"role\" should be new, senior or blank, not \"prefect\"",
+    "5: \"study\" should be hours such as 19:00-21:30, not \"late\"",
+    "6: \"needs\" should be low, ground, low;ground or blank, not \"lower\"",
+    "7: a name can't have ; in it",
+    "8: \"name\" is blank",
+  ]
+}
+
+test "a name has to mean exactly one other girl" {
+  expect mistakes(["A,1,,,,Z", "B,1,,,,B", "C,1,,,,A;a", "a,2"]) == [
+    "2: she wishes for \"Z\", but no pupil has that name",
+    "3: she wishes for herself",
+    "4: she wishes for a twice",
+    "5: a is in row 2 too: tell them apart by a fuller name",
+  ]
+}
+
+test "a settled girl's bed has to exist, and be hers alone" {
+  expect mistakes([
+    "A,1,,,,,Chui", "B,1,,,,,,1", "C,1,,,,,Tembo,2", "D,1,,,,,Tembo,1", "E,1,,,,,Tembo,1",
+  ])
+    == [
+      "2: there's no room Chui: if it has closed, blank her room and bed",
+      "3: she has a bed but no room",
+      "4: room Tembo has no bed 2",
+      "6: an earlier row has another girl in this bed",
+    ]
+}
