@@ -1,6 +1,7 @@
 // The command: it reads the matron's sheets, and prints what the other modules make of them.
 import cli
 import io
+import ./apart
 import ./beds_sheet
 import ./pupils_sheet
 import ./sheet
@@ -10,9 +11,11 @@ data Options {
   beds: cli.File,  // a CSV file with the columns room, floor, bed, bunk
   // a CSV file with the columns name, year, role, study, needs, wishes, room, bed
   pupils: cli.File,
+  apart: cli.File,  // a confidential CSV file with the columns pupil, apart from
 }
 
-Options is cli.Cli { beds as "BEDS", pupils as "PUPILS" }
+// APART isn't optional, so that the requests can't be left out by mistake.
+Options is cli.Cli { beds as "BEDS", pupils as "PUPILS", apart as "APART" }
 
 table Trouble | exit_code: u8 {
   bad_input   | 2
@@ -41,6 +44,7 @@ fn print(text: Str) {
 fn run(options: Options) {
   building = load(options.beds, bytes => beds_sheet.read(bytes))
   hostel = load(options.pupils, bytes => pupils_sheet.read(bytes, building))
+  _ = load(options.apart, bytes => apart.read(bytes, hostel))
   print("{hostel.pupils.size} pupils, {hostel.beds.size} beds\n")
 }
 

@@ -19,21 +19,33 @@ const pupils = """
   """
 
 fn with_tool(scene: fn()) {
-  scenarios.run(main, autostart: false, files: [("beds", beds), ("pupils", pupils)], scene)
+  scenarios.run(
+    main,
+    autostart: false,
+    files: [("beds", beds), ("pupils", pupils), ("apart", "pupil,apart from\n")],
+    scene,
+  )
 }
 
 test "counts the pupils and the beds" with scenarios {
   with_tool(() => {
-    expect run_command("beds pupils") == CommandResult { stdout: "4 pupils, 5 beds\n" }
+    expect run_command("beds pupils apart") == CommandResult { stdout: "4 pupils, 5 beds\n" }
   })
 }
 
 test "names the file and the row of a mistake" with scenarios {
   with_tool(() => {
-    expect run_command("none pupils")
+    expect run_command("none pupils apart")
       == CommandResult { exit_code: 2, stderr: "roommates: none: no such file or folder\n" }
     write_file("beds", "room,floor,bed,bunk\nTembo,0,,low\n")
-    expect run_command("beds pupils")
+    expect run_command("beds pupils apart")
       == CommandResult { exit_code: 2, stderr: "roommates: beds, row 2: \"bed\" is blank\n" }
+  })
+}
+
+test "the requests can't be left out" with scenarios {
+  with_tool(() => {
+    result = run_command("beds pupils")
+    expect result.exit_code == 2 and result.stdout == "" and result.stderr.contains("APART")
   })
 }

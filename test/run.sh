@@ -4,4 +4,5 @@ set -eu
 
 printf 'room,floor,bed,bunk\nTembo,0,1,low\n' > beds.csv
 printf 'name,year,role,study,needs,wishes,room,bed\nAsha,2\n' > pupils.csv
-"$PROGRAM" beds.csv pupils.csv | grep -qx '1 pupils, 1 beds'
+echo 'pupil,apart from' > apart.csv
+"$PROGRAM" beds.csv pupils.csv apart.csv | grep -qx '1 pupils, 1 beds'

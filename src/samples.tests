@@ -1,0 +1,31 @@
+// Hostels for the other tests, which are written as the matron's sheets.
+import ./apart { Requests }
+import ./beds_sheet
+import ./hostel { Hostel }
+import ./pupils_sheet
+
+// Each room is a word, with a letter for each bed: l is a low bunk and h a high one, in capitals if
+// the room is on the ground floor. The rooms are named R0, R1 and so on, and their beds 1, 2, ….
+pub fn beds_text(rooms: Str) -> Text {
+  var text = "room,floor,bed,bunk\n"
+  for room, word in rooms.words().list() {
+    for at, letter in word.bytes {
+      floor = if letter is 'L' | 'H' { 0 } else { 1 }
+      text.add("R{room},{floor},{at + 1},{if letter is 'L' | 'l' { "low" } else { "high" }}\n")
+    }
+  }
+
+  text
+}
+
+pub fn pupils_text(rows: [Text]) -> Text {
+  "name,year,role,study,needs,wishes,room,bed\n{rows.join("\n")}"
+}
+
+pub fn hostel_of(rooms: Str, pupils: [Text]) -> Hostel {
+  pupils_sheet.read(pupils_text(pupils), beds_sheet.read(beds_text(rooms)))
+}
+
+pub fn requests_of(hostel: Hostel, rows: [Text]) -> Requests {
+  apart.read("pupil,apart from\n{rows.join("\n")}", hostel)
+}
