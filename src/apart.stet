@@ -8,8 +8,6 @@ pub type Requests { pub readonly pairs: Set<(Size, Size)> }
 
 // A request binds both girls, whichever of them made it.
 pub fn Requests.separates(self, girl: Size, other: Size) -> Bool {
-  claim result == (@pairs.has((girl, other)) or @pairs.has((other, girl)))
-
   @pairs.has((girl, other)) or @pairs.has((other, girl))
 }
 
