@@ -1,0 +1,55 @@
+// Works out a plan, one stage after another.
+import ./apart { Requests }
+import ./bunks
+import ./hostel { Hostel }
+import ./layout { Layout }
+import ./plan { Plan }
+import ./separate
+import ./space { Shortage }
+
+pub type NoPlan = too_few_beds(Shortage) | cannot_keep_apart | gave_up
+
+NoPlan is Shown {
+  fn text(self) -> Text {
+    match self {
+      :too_few_beds(short) => "{short.girls.with_noun("girl needs", "girls need")} {short.kind.beds}, but the hostel has {short.beds.with_noun("such bed", "such beds")}"
+      :cannot_keep_apart => "these beds can't meet every need and every request to be kept apart"
+      :gave_up =>
+        "no way was found to honor every request to be kept apart, though there may be one"
+    }
+  }
+}
+
+pub fn make_plan(hostel: Hostel, requests: Requests) -> Plan {
+  claim if succeeds {
+    result.hostel == hostel and plan.keeps_the_rules(hostel, requests, result.beds)
+  }
+
+  var layout = Layout(hostel, requests)
+  if layout.shortage() is some(shortage) { fail NoPlan.too_few_beds(shortage) }
+  match separate.place(edit layout, separate.usual_patience) {
+    :found => {}
+    :impossible => fail NoPlan.cannot_keep_apart
+    :gave_up => fail NoPlan.gave_up
+  }
+
+  keep_settled_girls(edit layout)
+  place_the_rest(edit layout)
+  plan.approve(hostel, requests, bunks.give_out(layout))
+    else panic("every stage keeps the rules, so this is a bug")
+}
+
+fn keep_settled_girls(edit layout: Layout) {
+  for girl in 0..layout.room_of.size {
+    home = layout.hostel.pupils[girl].home_room else continue
+    if layout.room_of[girl] is none and layout.can_spare(girl, home) { layout.enter(girl, home) }
+  }
+}
+
+fn place_the_rest(edit layout: Layout) {
+  for girl in 0..layout.room_of.size {
+    for room in 0..layout.shapes.size {
+      if layout.room_of[girl] is none and layout.can_spare(girl, room) { layout.enter(girl, room) }
+    }
+  }
+}
