@@ -3,6 +3,8 @@ import cli
 import io
 import ./apart
 import ./beds_sheet
+import ./planner
+import ./posted
 import ./pupils_sheet
 import ./sheet
 
@@ -18,6 +20,7 @@ data Options {
 Options is cli.Cli { beds as "BEDS", pupils as "PUPILS", apart as "APART" }
 
 table Trouble | exit_code: u8 {
+  no_plan     | 1
   bad_input   | 2
   lost_output | 3
 }
@@ -44,8 +47,12 @@ fn print(text: Str) {
 fn run(options: Options) {
   building = load(options.beds, bytes => beds_sheet.read(bytes))
   hostel = load(options.pupils, bytes => pupils_sheet.read(bytes, building))
-  _ = load(options.apart, bytes => apart.read(bytes, hostel))
-  print("{hostel.pupils.size} pupils, {hostel.beds.size} beds\n")
+  requests = load(options.apart, bytes => apart.read(bytes, hostel))
+  plan = planner.make_plan(hostel, requests) catch why {
+    fail Stop { trouble: :no_plan, messages: ["no lists were made: {why}"] }
+  }
+
+  print(posted.bed_lists(plan))
 }
 
 fn main() -> u8 {

@@ -27,9 +27,38 @@ fn with_tool(scene: fn()) {
   )
 }
 
-test "counts the pupils and the beds" with scenarios {
+const lists = """
+  BED LISTS
+
+  Room Tembo (ground floor)
+    bed 1  low   Rehema  year 3
+    bed 2  high  Neema   year 1, new
+
+  Room Simba
+    bed 1  low   Zuri  year 1, new
+    bed 2  high  Asha  year 4
+    bed 3  low   -
+
+  """
+
+test "prints the bed lists" with scenarios {
   with_tool(() => {
-    expect run_command("beds pupils apart") == CommandResult { stdout: "4 pupils, 5 beds\n" }
+    expect run_command("beds pupils apart") == CommandResult { stdout: lists }
+  })
+}
+
+fn no_lists(why: Str) -> CommandResult {
+  CommandResult { exit_code: 1, stderr: "roommates: no lists were made: {why}\n" }
+}
+
+test "prints no lists if a need or a request can't be met" with scenarios {
+  with_tool(() => {
+    write_file("apart", "pupil,apart from\nAsha,Neema;Zuri\nNeema,Zuri\n")
+    expect run_command("beds pupils apart")
+      == no_lists("these beds can't meet every need and every request to be kept apart")
+    write_file("pupils", "{pupils}\nImani,2,,,low;ground\n")
+    expect run_command("beds pupils apart")
+      == no_lists("2 girls need a low bunk on the ground floor, but the hostel has 1 such bed")
   })
 }
 

@@ -5,4 +5,4 @@ set -eu
 printf 'room,floor,bed,bunk\nTembo,0,1,low\n' > beds.csv
 printf 'name,year,role,study,needs,wishes,room,bed\nAsha,2\n' > pupils.csv
 echo 'pupil,apart from' > apart.csv
-"$PROGRAM" beds.csv pupils.csv apart.csv | grep -qx '1 pupils, 1 beds'
+"$PROGRAM" beds.csv pupils.csv apart.csv | grep -q 'bed 1  low  Asha'
