@@ -24,5 +24,9 @@ pub data Pupil {
   home_bed: Size?,
 }
 
+pub fn Pupil.can_look_after(self, newcomer: Pupil) -> Bool {
+  @role is :senior and @year > newcomer.year
+}
+
 pub data Hostel { rooms: List<Room>, beds: List<Bed>, pupils: List<Pupil> }
   where every bed in beds { bed.room < rooms.size }

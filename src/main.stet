@@ -6,6 +6,7 @@ import ./beds_sheet
 import ./planner
 import ./posted
 import ./pupils_sheet
+import ./report
 import ./sheet
 
 // Forms dormitory rooms from the pupils' wishes.
@@ -52,7 +53,7 @@ fn run(options: Options) {
     fail Stop { trouble: :no_plan, messages: ["no lists were made: {why}"] }
   }
 
-  print(posted.bed_lists(plan))
+  print("{posted.bed_lists(plan)}\n{report.for_matron(plan)}")
 }
 
 fn main() -> u8 {

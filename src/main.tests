@@ -36,14 +36,26 @@ const lists = """
 
   Room Simba
     bed 1  low   Zuri  year 1, new
-    bed 2  high  Asha  year 4
+    bed 2  high  Asha  year 4, senior
     bed 3  low   -
 
   """
 
-test "prints the bed lists" with scenarios {
+const matrons_report = """
+  REPORT FOR THE MATRON (not for posting)
+
+  Rooms with newcomers who have no senior: 1
+    Room Tembo  Neema
+
+  Settled girls who change rooms: none
+
+  Settled girls who only change beds: none
+
+  """
+
+test "prints the bed lists and the report" with scenarios {
   with_tool(() => {
-    expect run_command("beds pupils apart") == CommandResult { stdout: lists }
+    expect run_command("beds pupils apart") == CommandResult { stdout: "{lists}\n{matrons_report}" }
   })
 }
 

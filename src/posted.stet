@@ -1,6 +1,7 @@
 // The bed lists, which go up on the wall. They show no wishes, needs or moves. Nothing here is
 // given the requests to be kept apart, and it has to stay that way.
 import unicode
+import ./findings
 import ./plan { Plan }
 
 pub fn bed_lists(plan: Plan) -> Text uses nothing {
@@ -18,5 +19,13 @@ fn bed_line(plan: Plan, number: Size) -> List<Text> {
   place: List<Text> = ["  bed {bed.name}", if bed.is_low { "low" } else { "high" }]
   girl = plan.beds.find(number) else return place + ["-"]
   pupil = plan.hostel.pupils[girl]
-  place + [pupil.name, "year {pupil.year}{if pupil.role is :newcomer { ", new" } else { "" }}"]
+  role: Text = if pupil.role is :newcomer {
+    ", new"
+  } else if findings.is_acting_senior(plan, girl) {
+    ", senior"
+  } else {
+    ""
+  }
+
+  place + [pupil.name, "year {pupil.year}{role}"]
 }
