@@ -1,5 +1,6 @@
 // What the matron has to be told about a plan. This is worked out from the finished plan, and not
 // from the search's own bookkeeping.
+import ./apart { Requests }
 import ./plan { Plan }
 
 spec fn is_looked_after(plan: Plan, girl: Int) -> Bool {
@@ -49,6 +50,92 @@ pub fn is_acting_senior(plan: Plan, girl: Size) -> Bool {
         and plan.room_of(other) == plan.room_of(girl) {
       return true
     }
+  }
+
+  false
+}
+
+// She wished for her friend, and neither that friend nor anyone that she ranked higher is with her.
+spec fn ranks_above_her_roommates(plan: Plan, girl: Int, friend: Int) -> Bool {
+  0 <= girl < plan.beds.size and any rank in 0..plan.hostel.pupils[girl].wishes.size {
+    plan.hostel.pupils[girl].wishes[rank] == friend and every higher in 0..=rank {
+      plan.room_of(plan.hostel.pupils[girl].wishes[higher]) != plan.room_of(girl)
+    }
+  }
+}
+
+// Returns each two girls who rank one another above everyone in their own rooms.
+pub fn rather_together(plan: Plan, requests: Requests) -> List<(Size, Size)> {
+  claim every girl in 0..plan.beds.size {
+    every friend in 0..plan.beds.size {
+      result.has((girl, friend))
+        == (girl < friend
+          and ranks_above_her_roommates(plan, girl, friend)
+          and ranks_above_her_roommates(plan, friend, girl)
+          and not requests.pairs.has((girl, friend))
+          and not requests.pairs.has((friend, girl)))
+    }
+  }
+
+  parted_friends(plan, requests).filter(
+    ((girl, friend)) => would_rather(plan, girl, friend) and would_rather(plan, friend, girl)
+  )
+}
+
+// Returns each two girls who wished for one another but are in different rooms. Those who are kept
+// apart are left out, or the matron might be moved to put them together.
+pub fn parted_friends(plan: Plan, requests: Requests) -> List<(Size, Size)> {
+  claim every pair in result {
+    pair.0 < pair.1 < plan.beds.size
+      and not requests.pairs.has(pair)
+      and not requests.pairs.has((pair.1, pair.0))
+  }
+
+  claim every girl in 0..plan.beds.size {
+    every friend in 0..plan.beds.size {
+      result.has((girl, friend)) == (girl < friend and are_parted(plan, requests, girl, friend))
+    }
+  }
+
+  var pairs = List<(Size, Size)>()
+  for girl in 0..plan.beds.size {
+    invariant every a in 0..plan.beds.size {
+      every b in 0..plan.beds.size {
+        pairs.has((a, b)) == (a < girl and a < b and are_parted(plan, requests, a, b))
+      }
+    }
+
+    for friend in girl + 1..plan.beds.size {
+      invariant every a in 0..plan.beds.size {
+        every b in 0..plan.beds.size {
+          pairs.has((a, b))
+            == ((a < girl or (a == girl and b < friend))
+              and a < b
+              and are_parted(plan, requests, a, b))
+        }
+      }
+
+      if are_parted(plan, requests, girl, friend) { pairs.push((girl, friend)) }
+    }
+  }
+
+  pairs
+}
+
+fn are_parted(plan: Plan, requests: Requests, girl: Size, friend: Size) -> Bool {
+  plan.hostel.pupils[girl].wishes.has(friend)
+    and plan.hostel.pupils[friend].wishes.has(girl)
+    and plan.room_of(girl) != plan.room_of(friend)
+    and not requests.separates(girl, friend)
+}
+
+fn would_rather(plan: Plan, girl: Size, friend: Size) -> Bool {
+  require girl < plan.beds.size
+  claim result == ranks_above_her_roommates(plan, girl, friend)
+
+  for wish in plan.hostel.pupils[girl].wishes {
+    if plan.room_of(wish) == plan.room_of(girl) { return false }
+    if wish == friend { return true }
   }
 
   false

@@ -29,4 +29,6 @@ pub fn Pupil.can_look_after(self, newcomer: Pupil) -> Bool {
 }
 
 pub data Hostel { rooms: List<Room>, beds: List<Bed>, pupils: List<Pupil> }
-  where every bed in beds { bed.room < rooms.size }
+  where (every bed in beds { bed.room < rooms.size }) and every pupil in pupils {
+    every friend in pupil.wishes { friend < pupils.size }
+  }

@@ -53,7 +53,7 @@ fn run(options: Options) {
     fail Stop { trouble: :no_plan, messages: ["no lists were made: {why}"] }
   }
 
-  print("{posted.bed_lists(plan)}\n{report.for_matron(plan)}")
+  print("{posted.bed_lists(plan)}\n{report.for_matron(plan, requests)}")
 }
 
 fn main() -> u8 {

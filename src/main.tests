@@ -44,12 +44,20 @@ const lists = """
 const matrons_report = """
   REPORT FOR THE MATRON (not for posting)
 
+  Girls with someone they wished for: 0 of 4 (0 with their first wish)
+
   Rooms with newcomers who have no senior: 1
     Room Tembo  Neema
+
+  Pairs who would both rather be together: 2
+    Asha (Simba)   and Rehema (Tembo)
+    Neema (Tembo)  and Zuri (Simba)
 
   Settled girls who change rooms: none
 
   Settled girls who only change beds: none
+
+  Other mutual wishes not met, where one has a higher wish: none
 
   """
 

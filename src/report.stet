@@ -1,14 +1,41 @@
 // The report, which is for the matron alone because it shows the girls' wishes. It gives no reason
 // for a move, since the reason may be a request to be kept apart.
 import unicode
+import ./apart { Requests }
 import ./findings
 import ./plan { Plan }
 
-pub fn for_matron(plan: Plan) -> Text {
-  "REPORT FOR THE MATRON (not for posting)\n"
+pub fn for_matron(plan: Plan, requests: Requests) -> Text {
+  keen = findings.rather_together(plan, requests)
+  keen_set = Set.of(keen)
+  others = findings.parted_friends(plan, requests).filter(pair => not keen_set.has(pair))
+  "REPORT FOR THE MATRON (not for posting)\n\n{wishes_met(plan)}\n"
     + section("Rooms with newcomers who have no senior", rooms_without_a_senior(plan))
+    + section("Pairs who would both rather be together", pair_rows(plan, keen))
     + section("Settled girls who change rooms", room_changes(plan))
     + section("Settled girls who only change beds", bed_changes(plan))
+    + section("Other mutual wishes not met, where one has a higher wish", pair_rows(plan, others))
+}
+
+fn wishes_met(plan: Plan) -> Text {
+  var wishing = 0, with_a_wish = 0, with_first_wish = 0
+  for girl, pupil in plan.hostel.pupils {
+    if not pupil.wishes.is_empty() { wishing += 1 }
+    rank =
+      pupil.wishes.find_where(friend => plan.room_of(friend) == plan.room_of(girl)) else continue
+    with_a_wish += 1
+    if rank == 0 { with_first_wish += 1 }
+  }
+
+  "Girls with someone they wished for: {with_a_wish} of {wishing} ({with_first_wish} with their first wish)"
+}
+
+fn pair_rows(plan: Plan, pairs: [(Size, Size)]) -> List<List<Text>> {
+  pairs.map(((girl, friend)) => [with_room(plan, girl), "and {with_room(plan, friend)}"])
+}
+
+fn with_room(plan: Plan, girl: Size) -> Text {
+  "{plan.hostel.pupils[girl].name} ({plan.hostel.rooms[plan.room_of(girl)].name})"
 }
 
 fn section(title: Str, rows: [List<Text>]) -> Text {

@@ -1,10 +1,13 @@
 import ./plan as plans
 import ./samples { hostel_of, requests_of }
 
-fn report_on(rooms: Str, pupils: [Text], beds: [Size]) -> Text {
+fn report_on(rooms: Str, pupils: [Text], beds: [Size], rows: [Text] = []) -> Text {
   hostel = hostel_of(rooms, pupils)
-  requests = requests_of(hostel, [])
-  for_matron(plans.approve(hostel, requests, beds) else panic("the test's plan is allowed"))
+  requests = requests_of(hostel, rows)
+  for_matron(
+    plans.approve(hostel, requests, beds) else panic("the test's plan is allowed"),
+    requests,
+  )
 }
 
 test "names each room in which a newcomer has no senior" {
@@ -24,4 +27,23 @@ test "lists who has to move" {
   expect report.contains(
     "\nSettled girls who only change beds: 1\n  A  from bed 1 to bed 2 in R0\n"
   )
+}
+
+// A, B and C are in one room, and D, E and F in the other.
+fn report_on_friends(rows: [Text]) -> Text {
+  pupils: List<Text> = ["A,2,,,,D;B;E", "B,2,,,,A", "C,2,,,,F", "D,2,,,,A", "E,2,,,,A", "F,2"]
+  report_on("lll lll", pupils, [0, 1, 2, 3, 4, 5], rows)
+}
+
+test "two girls would rather be together if each ranks the other above her roommates" {
+  report = report_on_friends([])
+  expect report.contains("\nGirls with someone they wished for: 2 of 5 (1 with their first wish)\n")
+  expect report.contains("\nPairs who would both rather be together: 1\n  A (R0)  and D (R1)\n\n")
+  expect report.ends_with("where one has a higher wish: 1\n  A (R0)  and E (R1)\n")
+}
+
+test "girls who are kept apart are never suggested to each other" {
+  report = report_on_friends(each(["A,D;E"], ["D,A", "E,A"]))
+  expect report.contains("\nPairs who would both rather be together: none\n")
+  expect report.ends_with("where one has a higher wish: none\n")
 }
