@@ -1,8 +1,9 @@
 // Small random hostels, and a slow, obvious way to find every plan for one. It's written from the
-// spec, and uses none of the planner's code.
+// spec, and shares only the table of points with the planner.
 import random
 import ./apart { Requests }
 import ./hostel { Hostel }
+import ./points
 import ./samples { hostel_of, requests_of }
 
 pub data Case { hostel: Hostel, requests: Requests }
@@ -78,4 +79,77 @@ fn Case.add_plans(self, edit beds: List<Size>, edit by_rooms: Map<List<Size>, Li
     @add_plans(edit beds, edit by_rooms)
     _ = beds.pop()
   }
+}
+
+fn Case.rooms(self, beds: [Size]) -> List<Size> { beds.map(bed => @hostel.beds[bed].room) }
+
+pub fn Case.moves(self, beds: [Size]) -> Int {
+  var count = 0
+  for girl, room in @rooms(beds) {
+    if @hostel.pupils[girl].home_room is some(home) and home != room { count += 1 }
+  }
+
+  count
+}
+
+pub fn Case.without_senior(self, beds: [Size]) -> Int {
+  rooms = @rooms(beds)
+  var count = 0
+  for girl, pupil in @hostel.pupils {
+    var has_senior = false
+    for other, older in @hostel.pupils {
+      if rooms[other] == rooms[girl] and older.role is :senior and older.year > pupil.year {
+        has_senior = true
+      }
+    }
+
+    if pupil.role is :newcomer and not has_senior { count += 1 }
+  }
+
+  count
+}
+
+// Adds up a plan's points from nothing.
+pub fn Case.cost(self, beds: [Size], allowed_moves: Int) -> Int {
+  rooms = @rooms(beds)
+  pupils = @hostel.pupils
+  var cost = @without_senior(beds) * points.newcomer_without_senior
+    + @moves(beds) * points.room_change
+    + max(0, @moves(beds) - allowed_moves) * points.move_beyond_allowance
+
+  // For each girl, the wishes that she ranks above all of her roommates.
+  var missed = List<List<Size>>()
+  for girl, pupil in pupils {
+    first_met = pupil.wishes.find_where(friend => rooms[friend] == rooms[girl])
+    missed.push(copy pupil.wishes[..first_met else pupil.wishes.size])
+    if first_met is none and not pupil.wishes.is_empty() { cost += points.no_wish_met }
+  }
+
+  for girl, pupil in pupils {
+    for rank, friend in pupil.wishes {
+      if rooms[friend] == rooms[girl] { cost -= points.wish(rank, pupils[friend].wishes.has(girl)) }
+      is_apart = @requests.pairs.has((girl, friend)) or @requests.pairs.has((friend, girl))
+      if girl < friend and missed[girl].has(friend) and missed[friend].has(girl) and not is_apart {
+        cost += points.pair_rather_together
+      }
+    }
+  }
+
+  for number, room in @hostel.rooms {
+    inside = List
+      .filled_by(pupils.size, girl => girl)
+      .filter(girl => rooms[girl] == number)
+      .map(girl => pupils[girl])
+    friction = inside.sum(one => inside.sum(other => points.friction(one, other)))
+    newcomers = inside.count(pupil => pupil.role is :newcomer)
+    low = room.beds.filter(bed => @hostel.beds[bed].is_low)
+    low_wanted =
+      inside.count(pupil => pupil.needs.low_bunk or low.any(bed => pupil.home_bed == bed))
+    cost += friction / max(1, room.beds.size - 1)
+    cost += max(0, newcomers - (inside.size - newcomers)) * points.newcomer_outnumbering_older_girls
+    cost += max(0, low_wanted - low.size) * points.low_bunk_given_up
+    if inside.size == 1 and room.beds.size > 1 { cost += points.alone_in_shared_room }
+  }
+
+  cost
 }
