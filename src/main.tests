@@ -32,26 +32,24 @@ const lists = """
 
   Room Tembo (ground floor)
     bed 1  low   Rehema  year 3
-    bed 2  high  Neema   year 1, new
+    bed 2  high  -
 
   Room Simba
-    bed 1  low   Zuri  year 1, new
-    bed 2  high  Asha  year 4, senior
-    bed 3  low   -
+    bed 1  low   Zuri   year 1, new
+    bed 2  high  Asha   year 4, senior
+    bed 3  low   Neema  year 1, new
 
   """
 
 const matrons_report = """
   REPORT FOR THE MATRON (not for posting)
 
-  Girls with someone they wished for: 0 of 4 (0 with their first wish)
+  Girls with someone they wished for: 2 of 4 (2 with their first wish)
 
-  Rooms with newcomers who have no senior: 1
-    Room Tembo  Neema
+  Rooms with newcomers who have no senior: none
 
-  Pairs who would both rather be together: 2
-    Asha (Simba)   and Rehema (Tembo)
-    Neema (Tembo)  and Zuri (Simba)
+  Pairs who would both rather be together: 1
+    Asha (Simba)  and Rehema (Tembo)
 
   Settled girls who change rooms: none
 

@@ -1,8 +1,10 @@
 // Works out a plan, one stage after another.
 import ./apart { Requests }
 import ./bunks
+import ./draft { Draft }
 import ./hostel { Hostel }
 import ./layout { Layout }
+import ./pairs
 import ./plan { Plan }
 import ./separate
 import ./space { Shortage }
@@ -34,8 +36,9 @@ pub fn make_plan(hostel: Hostel, requests: Requests) -> Plan {
   }
 
   keep_settled_girls(edit layout)
-  place_the_rest(edit layout)
-  plan.approve(hostel, requests, bunks.give_out(layout))
+  var draft = Draft(layout, 0)
+  pairs.combine_into_rooms(edit draft)
+  plan.approve(hostel, requests, bunks.give_out(draft.layout))
     else panic("every stage keeps the rules, so this is a bug")
 }
 
@@ -43,13 +46,5 @@ fn keep_settled_girls(edit layout: Layout) {
   for girl in 0..layout.room_of.size {
     home = layout.hostel.pupils[girl].home_room else continue
     if layout.room_of[girl] is none and layout.can_spare(girl, home) { layout.enter(girl, home) }
-  }
-}
-
-fn place_the_rest(edit layout: Layout) {
-  for girl in 0..layout.room_of.size {
-    for room in 0..layout.shapes.size {
-      if layout.room_of[girl] is none and layout.can_spare(girl, room) { layout.enter(girl, room) }
-    }
   }
 }
