@@ -1,0 +1,111 @@
+// Random changes to a draft in which every girl has a room, and a way to try them.
+import random { Rng }
+import ./draft { Draft }
+
+pub data Move { girl: Size, from: Size, to: Size }
+
+// Returns some moves, each of a different girl. They may break a rule.
+pub fn propose(draft: Draft, edit rng: Rng) -> List<Move> {
+  girl = rng.below(draft.layout.room_of.size)
+  to = likely_room(draft, edit rng, girl)
+  if to == draft.layout.room(girl) { return [] }
+  if rng.below(4) == 0 {
+    rotation(draft, edit rng, girl, to)
+  } else {
+    exchange(draft, edit rng, girl, to)
+  }
+}
+
+// Makes the moves and returns true, if they keep the rules and add no more than `tolerance` to the
+// cost. Otherwise it leaves everyone where she was.
+pub fn attempt(edit draft: Draft, moves: [Move], tolerance: Int) -> Bool {
+  limit = draft.cost() + tolerance
+  for move in moves { draft.leave(move.girl) }
+  var entered = 0
+  while entered < moves.size and draft.layout.can_enter(moves[entered].girl, moves[entered].to) {
+    draft.enter(moves[entered].girl, moves[entered].to)
+    entered += 1
+  }
+
+  if entered == moves.size and draft.cost() <= limit { return true }
+  for move in moves[..entered] { draft.leave(move.girl) }
+  for move in moves { draft.enter(move.girl, move.from) }
+  false
+}
+
+// In a large hostel, a room picked blindly is seldom better than her old one or a friend's.
+fn likely_room(draft: Draft, edit rng: Rng, girl: Size) -> Size {
+  if draft.layout.hostel.pupils[girl].home_room is some(home)
+      and home != draft.layout.room(girl)
+      and rng.below(3) == 0 {
+    return home
+  }
+
+  if rng.below(2) == 0 and rng.choice(draft.links[girl]) is some(link) {
+    return draft.layout.room(link.other)
+  }
+
+  rng.below(draft.layout.shapes.size)
+}
+
+// She goes alone, as one of a pair or with much of her room, and some girls may come the other way.
+fn exchange(draft: Draft, edit rng: Rng, girl: Size, to: Size) -> List<Move> {
+  layout = draft.layout
+  from = layout.room(girl)
+  most = min(layout.members[from].size, layout.shapes[to].beds)
+  going = if rng.below(4 * most) == 0 { most } else if rng.below(3) == 0 { min(2, most) } else { 1 }
+  fewest_back = max(0, going - layout.free_beds(to))
+  most_back = min(layout.members[to].size, going + layout.free_beds(from))
+  coming = match rng.below(4) {
+    0 => fewest_back
+    1 => min(going + 1, most_back)
+    else => min(going, most_back)
+  }
+
+  var moves = group_around(draft, edit rng, girl, going).map(each => Move { girl: each, from, to })
+  if coming > 0 and rng.choice(layout.members[to]) is some(first) {
+    for other in group_around(draft, edit rng, first, coming) {
+      moves.push(Move { girl: other, from: to, to: from })
+    }
+  }
+
+  moves
+}
+
+// Returns her and some of her roommates, `size` in all, with her friends first.
+fn group_around(draft: Draft, edit rng: Rng, girl: Size, size: Int) -> List<Size> {
+  var group: List<Size> = [girl]
+  if size == 1 { return group }
+  room = draft.layout.room(girl)
+  for link in draft.links[girl] {
+    if group.size < size and link.is_mutual and draft.layout.room_of[link.other] == room {
+      group.push(link.other)
+    }
+  }
+
+  members = draft.layout.members[room]
+  start = rng.below(members.size)
+  for at in start..start + members.size {
+    if group.size < size { _ = group.push_unique(members[at % members.size]) }
+  }
+
+  group
+}
+
+// She takes a second girl's place, who goes to a third room, from which someone may take hers.
+fn rotation(draft: Draft, edit rng: Rng, girl: Size, to: Size) -> List<Move> {
+  layout = draft.layout
+  from = layout.room(girl)
+  var moves: List<Move> = [Move { girl, from, to }]
+  second = rng.choice(layout.members[to]) else return moves
+  next = likely_room(draft, edit rng, second)
+  if next == to { return [] }
+  moves.push(Move { girl: second, from: to, to: next })
+  if next != from
+      and (layout.free_beds(next) == 0 or rng.below(2) == 0)
+      and rng.choice(layout.members[next]) is some(third) {
+    moves.push(Move { girl: third, from: next, to: from })
+  }
+
+  moves
+}
