@@ -15,10 +15,13 @@ data Options {
   // a CSV file with the columns name, year, role, study, needs, wishes, room, bed
   pupils: cli.File,
   apart: cli.File,  // a confidential CSV file with the columns pupil, apart from
+  moves: Size?,     // how many settled girls may be moved for wishes (default: one in ten, or two)
 }
 
 // APART isn't optional, so that the requests can't be left out by mistake.
-Options is cli.Cli { beds as "BEDS", pupils as "PUPILS", apart as "APART" }
+Options is cli.Cli {
+  beds as "BEDS", pupils as "PUPILS", apart as "APART", moves as "--moves N"
+}
 
 table Trouble | exit_code: u8 {
   no_plan     | 1
@@ -49,7 +52,8 @@ fn run(options: Options) {
   building = load(options.beds, bytes => beds_sheet.read(bytes))
   hostel = load(options.pupils, bytes => pupils_sheet.read(bytes, building))
   requests = load(options.apart, bytes => apart.read(bytes, hostel))
-  plan = planner.make_plan(hostel, requests) catch why {
+  moves = options.moves else planner.usual_moves(hostel)
+  plan = planner.make_plan(hostel, requests, moves) catch why {
     fail Stop { trouble: :no_plan, messages: ["no lists were made: {why}"] }
   }
 

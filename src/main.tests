@@ -96,3 +96,15 @@ test "the requests can't be left out" with scenarios {
     expect result.exit_code == 2 and result.stdout == "" and result.stderr.contains("APART")
   })
 }
+
+test "--moves limits how many settled girls are moved for their wishes" with scenarios {
+  with_tool(() => {
+    write_file(
+      "pupils",
+      "name,year,role,study,needs,wishes,room,bed\nAsha,2,,,,Zuri,Tembo,1\nZuri,2,,,,Asha,Simba,1",
+    )
+    expect run_command("beds pupils apart").stdout.contains("who change rooms: 1\n")
+    expect run_command("beds pupils apart --moves 0").stdout.contains("who change rooms: none\n")
+    expect run_command("beds pupils apart --moves -1").exit_code == 2
+  })
+}

@@ -3,6 +3,7 @@ import ./apart { Requests }
 import ./bunks
 import ./draft { Draft }
 import ./hostel { Hostel }
+import ./improve
 import ./layout { Layout }
 import ./pairs
 import ./plan { Plan }
@@ -22,7 +23,18 @@ NoPlan is Shown {
   }
 }
 
-pub fn make_plan(hostel: Hostel, requests: Requests) -> Plan {
+// One in ten of the settled girls, but enough for two of them to swap.
+pub fn usual_moves(hostel: Hostel) -> Size {
+  max(2, hostel.pupils.count(pupil => pupil.home_room is not none) / 10)
+}
+
+// More than `allowed_moves` settled girls change rooms only for a need, a request or a senior.
+pub fn make_plan(
+  hostel: Hostel,
+  requests: Requests,
+  allowed_moves: Size,
+  rounds: Int = improve.usual_rounds,
+) -> Plan {
   claim if succeeds {
     result.hostel == hostel and plan.keeps_the_rules(hostel, requests, result.beds)
   }
@@ -36,8 +48,9 @@ pub fn make_plan(hostel: Hostel, requests: Requests) -> Plan {
   }
 
   keep_settled_girls(edit layout)
-  var draft = Draft(layout, 0)
+  var draft = Draft(layout, allowed_moves)
   pairs.combine_into_rooms(edit draft)
+  improve.improve(edit draft, rounds)
   plan.approve(hostel, requests, bunks.give_out(draft.layout))
     else panic("every stage keeps the rules, so this is a bug")
 }

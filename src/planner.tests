@@ -1,15 +1,17 @@
+import random
+import ./findings
 import ./model { small_case }
 import ./samples { hostel_of, requests_of }
 
-fn rooms_for(rooms: Str, pupils: [Text], rows: [Text] = []) -> List<Size> {
+fn rooms_for(rooms: Str, pupils: [Text], rows: [Text] = [], moves: Size = 2) -> List<Size> {
   hostel = hostel_of(rooms, pupils)
-  made = make_plan(hostel, requests_of(hostel, rows))
+  made = make_plan(hostel, requests_of(hostel, rows), moves)
   made.beds.map(bed => hostel.beds[bed].room)
 }
 
 test "finds a plan whenever there is one" {
   case = small_case(each(0..400))
-  made = make_plan(case.hostel, case.requests) catch refusal {
+  made = make_plan(case.hostel, case.requests, 2, rounds: 10) catch refusal {
     expect refusal is not :gave_up
     expect case.every_plan().is_empty()
     return
@@ -31,4 +33,74 @@ test "a settled girl makes way for one who needs her room" {
 test "a request parts two settled girls, and only one of them moves" {
   rooms = rooms_for("lh lh", ["A,2,,,,B,R0", "B,2,,,,A,R0"], ["A,B"])
   expect rooms.sorted() == [0, 1]
+}
+
+test "a small hostel gets the best plan there is" {
+  seed = each(0..200)
+  case = small_case(seed)
+  moves = seed % 3
+  lowest = case.every_plan().map(beds => case.cost(beds, moves)).min() else return
+  expect case.cost(make_plan(case.hostel, case.requests, moves).beds, moves) == lowest
+}
+
+test "settled friends are brought together only within the allowance of moves" {
+  pupils: List<Text> = ["A,2,,,,C,R0", "B,2,,,,,R0", "C,2,,,,A,R1", "D,2,,,,,R1"]
+  expect rooms_for("lh lh", pupils, moves: 1) == [0, 0, 1, 1]
+  rooms = rooms_for("lh lh", pupils, moves: 2)
+  expect rooms[0] == rooms[2]
+}
+
+test "a settled senior moves to the newcomers, even if no moves are allowed" {
+  pupils: List<Text> = ["A,4,senior,,,B,R0", "B,4,senior,,,A,R0", "C,1,new", "D,1,new"]
+  rooms = rooms_for("lh lh", pupils, moves: 0)
+  expect rooms[..2].sorted() == [0, 1] and rooms[2..].sorted() == [0, 1]
+}
+
+test "study hours decide between rooms that are otherwise alike" {
+  pupils: List<Text> = [
+    "A,2,,5:00-7:00,,,R0", "B,2,,21:00-23:00,,,R1", "C,3,,21:00-23:00", "D,3,,5:00-6:30",
+  ]
+  expect rooms_for("lh lh", pupils) == [0, 1, 1, 0]
+}
+
+fn plan_for_shuffled(rooms: Str, take pupils: List<Text>, seed: Int, moves: Size = 0) -> Plan {
+  var rng = random.new(seed)
+  rng.shuffle(edit pupils)
+  hostel = hostel_of(rooms, pupils)
+  make_plan(hostel, requests_of(hostel, []), moves)
+}
+
+test "finds the rooms that circles of friends would fill exactly" {
+  var rooms = "", pupils = List<Text>()
+  for room in 0..18 {
+    size = 2 + room % 3 * 2
+    rooms.add("{"l".repeat(size)} ")
+    for at in 0..size {
+      friends = Set.of([(at + 1) % size, (at + size - 1) % size]).keys()
+      pupils.push("G{room}-{at},2,,,,{friends.map(friend => "G{room}-{friend}").join(";")}")
+    }
+  }
+
+  made = plan_for_shuffled(rooms, pupils, each(0..3))
+  for girl, pupil in made.hostel.pupils {
+    expect pupil.wishes.all(friend => made.room_of(friend) == made.room_of(girl))
+  }
+}
+
+// Only the three large rooms can hold a senior with five newcomers, and settled girls fill them.
+test "just enough seniors are made to go around, with no needless move" {
+  var pupils = List<Text>()
+  for girl in 0..15 { pupils.push("New{girl},1,new") }
+  for girl in 0..3 {
+    pupils.push("Senior{girl},4,senior,,,Senior{(girl + 1) % 3},R3")
+  }
+
+  for girl in 0..18 { pupils.push("Large{girl},3,,,,,R{girl / 6}") }
+  for girl in 0..30 { pupils.push("Small{girl},2,,,,,R{4 + girl / 3}") }
+
+  made = plan_for_shuffled("llllll ".repeat(3) + "lll ".repeat(16), pupils, each(0..3))
+  expect findings.without_a_senior(made).is_empty()
+  for girl, pupil in made.hostel.pupils {
+    if pupil.name.starts_with("Small") { expect pupil.home_room == made.room_of(girl) }
+  }
 }
