@@ -16,11 +16,18 @@ data Options {
   pupils: cli.File,
   apart: cli.File,  // a confidential CSV file with the columns pupil, apart from
   moves: Size?,     // how many settled girls may be moved for wishes (default: one in ten, or two)
+  post: cli.File?,  // also write the bed lists alone to FILE, to print and post
+  save: cli.File?,  // write a copy of PUPILS to FILE, with the new rooms and beds filled in
 }
 
 // APART isn't optional, so that the requests can't be left out by mistake.
 Options is cli.Cli {
-  beds as "BEDS", pupils as "PUPILS", apart as "APART", moves as "--moves N"
+  beds as "BEDS",
+  pupils as "PUPILS",
+  apart as "APART",
+  moves as "--moves N",
+  post as "--post FILE",
+  save as "--save FILE"
 }
 
 table Trouble | exit_code: u8 {
@@ -31,40 +38,75 @@ table Trouble | exit_code: u8 {
 
 data Stop { trouble: Trouble, messages: List<Text> }
 
-fn load<T: Owned>(file: cli.File, parse: fn([u8]) -> T fails sheet.Mistakes) -> T {
-  bytes = io.read(file.path()) catch e {
-    fail Stop { trouble: :bad_input, messages: [e.unquoted()] }
-  }
+// One of the matron's files.
+data Input { name: Text, bytes: List<u8> }
 
-  parse(bytes) catch mistakes {
-    messages = mistakes.all.map(mistake => "{file.path()}, row {mistake.row}: {mistake.message}")
+fn stop(trouble: Trouble, message: Str) -> Stop { Stop { trouble, messages: [message] } }
+
+fn load(file: cli.File) -> Input {
+  bytes = io.read(file.path()) catch e { fail stop(:bad_input, e.unquoted()) }
+  Input { name: "{file.path()}", bytes }
+}
+
+fn Input.parse<T: Owned>(self, read: fn([u8]) -> T fails sheet.Mistakes) -> T {
+  read(@bytes) catch mistakes {
+    messages = mistakes.all.map(mistake => "{@name}, row {mistake.row}: {mistake.message}")
     fail Stop { trouble: :bad_input, messages }
   }
 }
 
-fn print(text: Str) {
-  io.with_stdout(add => add(text)) catch e {
-    fail Stop { trouble: :lost_output, messages: [e.unquoted()] }
+fn refuse_if_same(output: cli.File?, other: cli.File?) {
+  (some(first), some(second)) = (output, other) else return
+  is_same = io.is_same_file(first.path(), second.path()) catch e {
+    fail stop(:bad_input, e.unquoted())
+  }
+
+  if is_same {
+    fail stop(:bad_input, "{first.path()} is named twice, and would be overwritten")
+  }
+}
+
+fn write(output: cli.File, text: Str) {
+  io.save_or_print(output.path(), add => add(text)) catch e {
+    fail stop(:lost_output, e.unquoted())
   }
 }
 
 fn run(options: Options) {
-  building = load(options.beds, bytes => beds_sheet.read(bytes))
-  hostel = load(options.pupils, bytes => pupils_sheet.read(bytes, building))
-  requests = load(options.apart, bytes => apart.read(bytes, hostel))
-  moves = options.moves else planner.usual_moves(hostel)
-  plan = planner.make_plan(hostel, requests, moves) catch why {
-    fail Stop { trouble: :no_plan, messages: ["no lists were made: {why}"] }
+  for output in [options.post, options.save] {
+    for input in [options.beds, options.pupils, options.apart] { refuse_if_same(output, input) }
   }
 
-  print("{posted.bed_lists(plan)}\n{report.for_matron(plan, requests)}")
+  refuse_if_same(options.save, options.post)
+
+  building = load(options.beds).parse(bytes => beds_sheet.read(bytes))
+  roll = load(options.pupils)
+  hostel = roll.parse(bytes => pupils_sheet.read(bytes, building))
+  requests = load(options.apart).parse(bytes => apart.read(bytes, hostel))
+  moves = options.moves else planner.usual_moves(hostel)
+  plan = planner.make_plan(hostel, requests, moves) catch why {
+    fail stop(:no_plan, "no lists were made: {why}")
+  }
+
+  lists = posted.bed_lists(plan)
+  if options.post is some(file) { write(file, lists) }
+  if options.save is some(file) {
+    // Two names for a new file can't be seen to be the same until it exists. The lists are written
+    // first, so that a file which is meant for the wall never holds the pupils' sheet.
+    refuse_if_same(file, options.post)
+    write(file, pupils_sheet.with_plan(roll.bytes, plan))
+  }
+
+  io.with_stdout(add => add("{lists}\n{report.for_matron(plan, requests)}")) catch e {
+    fail stop(:lost_output, e.unquoted())
+  }
 }
 
 fn main() -> u8 {
   options = cli.read<Options>("roommates") catch e { return cli.report(e) }
-  run(options) catch stop {
-    for message in stop.messages { io.print_error("roommates: {message}") }
-    return stop.trouble.exit_code
+  run(options) catch stopped {
+    for message in stopped.messages { io.print_error("roommates: {message}") }
+    return stopped.trouble.exit_code
   }
 
   0

@@ -1,5 +1,5 @@
 // These tests run the real main on a simulated machine.
-import server/scenarios { CommandResult, run_command, write_file }
+import server/scenarios { CommandResult, check_all_or_nothing, read_file, run_command, write_file }
 
 const beds = """
   room,floor,bed,bunk
@@ -106,5 +106,66 @@ test "--moves limits how many settled girls are moved for their wishes" with sce
     expect run_command("beds pupils apart").stdout.contains("who change rooms: 1\n")
     expect run_command("beds pupils apart --moves 0").stdout.contains("who change rooms: none\n")
     expect run_command("beds pupils apart --moves -1").exit_code == 2
+  })
+}
+
+test "--post writes the bed lists alone" with scenarios {
+  with_tool(() => {
+    expect run_command("beds pupils apart --post wall") == run_command("beds pupils apart")
+    expect read_file("wall") == lists
+  })
+}
+
+test "a request that changes no bed leaves no trace on the posted lists" with scenarios {
+  with_tool(() => {
+    write_file("apart", "pupil,apart from,note\nRehema,Asha;Zuri,a quarrel\n")
+    expect not run_command("beds pupils apart --post wall").stdout.contains("quarrel")
+    expect read_file("wall") == lists
+  })
+}
+
+test "--save settles the girls, so that a late arrival moves nobody" with scenarios {
+  with_tool(() => {
+    expect run_command("beds pupils apart --save next").exit_code == 0
+    saved = read_file("next") else panic("it was saved")
+    expect saved == pupils.replace("Zuri,,", "Zuri,Simba,3").replace("Neema,,", "Neema,Simba,1")
+    write_file("next", "{saved}\nImani,2,,,,Asha\n")
+    expect run_command("beds next apart --moves 0 --post wall").exit_code == 0
+    expect read_file("wall") == lists.replace("high  -", "high  Imani   year 2")
+  })
+}
+
+test "an output never overwrites an input" with scenarios {
+  input = each("beds", "pupils", "apart")
+  option = each("--post", "--save")
+  with_tool(() => {
+    before = read_file(input)
+    expect run_command("beds pupils apart {option} ./{input}") == CommandResult {
+      exit_code: 2,
+      stderr: "roommates: ./{input} is named twice, and would be overwritten\n",
+    }
+
+    expect read_file(input) == before
+  })
+}
+
+test "the file for the wall never gets the pupils' sheet" with scenarios {
+  with_tool(() => {
+    expect run_command("beds pupils apart --post out --save ./out").exit_code == 2
+    expect read_file("out") == lists
+  })
+}
+
+test "a file that can't be written is reported" with scenarios {
+  with_tool(() => {
+    expect run_command("beds pupils apart --post missing/wall")
+      == CommandResult { exit_code: 3, stderr: "roommates: missing/wall: no such file or folder\n" }
+  })
+}
+
+test "whatever fails, the saved sheet is the old one or the new one" with scenarios {
+  with_tool(() => {
+    write_file("next", "last term's sheet")
+    check_all_or_nothing("beds pupils apart --save next")
   })
 }

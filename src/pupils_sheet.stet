@@ -1,10 +1,15 @@
 // Reads the sheet of pupils, which has a row for each girl.
 import ./hostel { Building, Hostel, Needs, Pupil, Role }
-import ./sheet { BadRow, Row }
+import ./plan { Plan }
+import ./sheet { BadRow, Row, Sheet }
 import ./study
 
+fn roll_in(bytes: [u8]) -> Sheet {
+  sheet.read(bytes, ["name", "year", "role", "study", "needs", "wishes", "room", "bed"])
+}
+
 pub fn read(bytes: [u8], building: Building) -> Hostel {
-  roll = sheet.read(bytes, ["name", "year", "role", "study", "needs", "wishes", "room", "bed"])
+  roll = roll_in(bytes)
 
   // A wish may name a girl whose row comes later.
   var girl_by_key = Map<Text, Size>()
@@ -44,6 +49,24 @@ pub fn read(bytes: [u8], building: Building) -> Hostel {
   })
 
   Hostel { rooms: building.rooms, beds: building.beds, pupils }
+}
+
+// Returns the sheet that the plan was made from, with each girl settled in her new room and bed.
+pub fn with_plan(bytes: [u8], plan: Plan) -> Text {
+  roll = roll_in(bytes) catch _ { panic("the plan was made from this sheet") }
+  var changes = List<sheet.Change>()
+  for girl, row in roll.rows {
+    bed = plan.hostel.beds[plan.beds[girl]]
+    changes.push(sheet.Change {
+      row: row.number,
+      heading: "room",
+      value: plan.hostel.rooms[bed.room].name,
+    })
+
+    changes.push(sheet.Change { row: row.number, heading: "bed", value: bed.name })
+  }
+
+  roll.changed(changes)
 }
 
 fn year_in(row: Row) -> Size {

@@ -1,4 +1,6 @@
 import ./beds_sheet
+import ./plan as plans
+import ./samples { requests_of }
 
 fn pupils(rows: Str) -> List<Pupil> {
   building = beds_sheet.read("room,floor,bed,bunk\nTembo,0,1,low\nSimba,1,1,low\nSimba,1,2,high")
@@ -61,4 +63,15 @@ test "a settled girl's bed has to exist, and be hers alone" {
       "4: room Tembo has no bed 2",
       "6: an earlier row has another girl in this bed",
     ]
+}
+
+test "a plan is written into the sheet, and the rest is left as it was" {
+  building = beds_sheet.read("room,floor,bed,bunk\n=A,0,01,low\nB;C,1,2,low")
+  text = "\u{feff}Name;year;role;study;needs;wishes;room;bed;note\r\nAsha;2\r\n\r\nZuri ;3;;;;;=A;01;hi\r\n"
+  hostel = read(text, building)
+  made = plans.approve(hostel, requests_of(hostel, []), [0, 1]) else panic("that plan is allowed")
+  saved = with_plan(text, made)
+  expect saved
+    == "\u{feff}Name;year;role;study;needs;wishes;room;bed;note\r\nAsha;2;;;;;\"'=A\";\"'01\"\r\n\r\nZuri ;3;;;;;\"B;C\";2;hi\r\n"
+  expect read(saved, building).pupils.map(pupil => pupil.home_bed) == [0, 1]
 }

@@ -10,7 +10,7 @@ pub data Mistakes { all: List<Mistake> }
 pub data BadRow { message: Text }
 
 pub type Row { pub readonly number: Size, cells: Map<Text, Text> }
-pub type Sheet { pub readonly headings: List<Text>, pub readonly rows: List<Row> }
+pub type Sheet { pub readonly headings: List<Text>, pub readonly rows: List<Row>, text: Text }
 
 // Returns what two spellings of a name have in common, if they differ only in case or spacing.
 pub fn key(name: Str) -> Text { unicode.name_key(tidy(name)) }
@@ -50,7 +50,11 @@ pub fn read(bytes: [u8], required: [Str]) -> Sheet {
     }
   }
 
-  Sheet { rows: lines[1..].map(((number, cells)) => row_under(headings, number, cells)), headings }
+  Sheet {
+    rows: lines[1..].map(((number, cells)) => row_under(headings, number, cells)),
+    headings,
+    text,
+  }
 }
 
 // Only the headings decide the separator, since the cells below them have lists with semicolons.
@@ -83,6 +87,23 @@ fn row_under(headings: [Text], number: Size, cells: [Text]) -> Row {
   }
 
   row
+}
+
+// A new value for one of a sheet's cells.
+pub data Change { row: Size, heading: Text, value: Text }
+
+// Returns the file that this sheet was read from, with these changes and the rest as it was.
+pub fn Sheet.changed(self, changes: [Change]) -> Text {
+  cells = changes.map(
+    change => csv.Change.set(
+      change.row,
+      @headings.find(change.heading) else panic("the sheet has this heading"),
+      change.value,
+    )
+  )
+  writer =
+    csv.Writer.for_people(separator_of(@text), List.filled(@headings.size, csv.ColumnFormat.words))
+  csv.with_changes(@text, writer, cells) catch _ { panic("these rows were read from this text") }
 }
 
 // Reads every row, and fails with the mistakes in all of them, so they can be mended in one go.
