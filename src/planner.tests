@@ -1,7 +1,12 @@
 import random
+import ./apart
+import ./beds_sheet
 import ./findings
 import ./model { small_case }
-import ./samples { hostel_of, requests_of }
+import ./posted
+import ./pupils_sheet
+import ./report
+import ./samples { beds_text, hostel_of, pupils_text, requests_of }
 
 fn rooms_for(rooms: Str, pupils: [Text], rows: [Text] = [], moves: Size = 2) -> List<Size> {
   hostel = hostel_of(rooms, pupils)
@@ -103,4 +108,31 @@ test "just enough seniors are made to go around, with no needless move" {
   for girl, pupil in made.hostel.pupils {
     if pupil.name.starts_with("Small") { expect pupil.home_room == made.room_of(girl) }
   }
+}
+
+type Damaged = beds | pupils | apart
+
+// Changes one byte of a sheet, or cuts the sheet off there.
+test "a damaged sheet is refused or planned, and never crashes" (
+  which: Damaged,
+  position: u16,
+  new_byte: u8?,
+) {
+  rows: List<Text> = ["A,4,senior,19:00-22:00,low;ground,B;C,R0,1", "B,1,new,,,A", "\"C\",2,,,,,R1"]
+  var sheets = [
+    beds_text("LH lh").into_bytes(),
+    pupils_text(rows).into_bytes(),
+    copy "pupil,apart from\nB,C\n".bytes,
+  ]
+  edit bytes = sheets[Int(which)]
+  at = Int(position) % bytes.size
+  if new_byte is some(byte) { bytes[at] = byte } else { bytes.truncate(at) }
+
+  hostel = pupils_sheet.read(sheets[1], beds_sheet.read(sheets[0])) catch _ { return }
+  requests = apart.read(sheets[2], hostel) catch _ { return }
+  made = make_plan(hostel, requests, 2, rounds: 5) catch _ { return }
+  expect hostel.pupils.all(pupil => posted.bed_lists(made).contains(pupil.name))
+  expect report.for_matron(made, requests).starts_with("REPORT")
+  saved = pupils_sheet.read(pupils_sheet.with_plan(sheets[1], made), beds_sheet.read(sheets[0]))
+  expect saved.pupils.filter_map(pupil => pupil.home_bed) == made.beds
 }
