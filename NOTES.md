@@ -21,3 +21,22 @@ SPEC.md leaves these open. Each has the answer that the program takes for now.
 5. No room holds a newcomer without a senior, unless the report says so.
 6. The report names every two girls who would both rather be together, unless they're kept apart.
 7. The matron is never told that no plan exists when one does.
+
+## Other rules
+- After needs and requests, the order is: a senior for as many newcomers as possible, then no more
+  moves than are allowed, and then wishes, study hours and years. src/points.stet has the weights.
+- So when seniors are scarce, settled girls may be moved to gather the newcomers around them.
+- A move that a need, a request or a senior calls for uses up the allowance too. A change of bed
+  within a room doesn't.
+- A mutual wish counts three times as much as one that isn't returned.
+- A girl isn't left alone in a shared room without a reason.
+- Study hours are compared by the half hour, and a half hour counts if she studies in any part of it.
+- A settled girl who stays in her room keeps her bed, unless she needs a low bunk or another girl
+  needs hers. Spare low bunks go to the youngest.
+- The bed lists mark a willing senior only if she has a newcomer to look after.
+- Names match whatever their case and spacing. A name that matches no pupil is a mistake, and stops
+  the run, even in a wish for a girl who has left.
+- The beds' and pupils' sheets may have other columns. The confidential sheet may only add `note`,
+  so that a request in a stray column can't be missed.
+- A message about the confidential sheet gives the row, and never a name.
+- `--post` and `--save` refuse to write over an input, or over each other.
