@@ -38,5 +38,8 @@ SPEC.md leaves these open. Each has the answer that the program takes for now.
   the run, even in a wish for a girl who has left.
 - The beds' and pupils' sheets may have other columns. The confidential sheet may only add `note`,
   so that a request in a stray column can't be missed.
+- A note that seems to name a pupil who isn't in its row's request is a mistake, since a comma in
+  place of a `;` puts a name there. It seems to if it has every word of her name, or if half of its
+  words, or of those between two `;`, are from her name.
 - A message about the confidential sheet gives the row, and never a name.
 - `--post` and `--save` refuse to write over an input, or over each other.

@@ -29,3 +29,38 @@ test "a request that can't be read is refused, without naming anyone" {
     ]
   expect mistakes("Asha,Zuri\n") == ["1: no column is headed \"pupil\""]
 }
+
+fn mistakes_with_full_names(text: Str) -> List<Text> {
+  hostel = hostel_of("llll", ["Imani Ngowi,1", "Pendo Shayo,2", "Asha Juma,4", "Mwajuma Said,3"])
+  _ = read(text, hostel) catch e { return e.all.map(it => "{it.row}: {it.message}") }
+  []
+}
+
+test "a name that slips into the note is refused, and not lost" {
+  separator = each(",", ";")
+  note = each(
+    "Asha Juma",
+    "ASHA  juma",
+    "Asha",
+    "Ahsa Juma",
+    "Asha Jumma",
+    "Juma Asha",
+    "\"Asha; Mwajuma; Zuri\"",
+    "and from Asha Juma too.",
+    "keep out of Asha Juma’s room",
+  )
+  text = "pupil,apart from,note\nImani Ngowi,Pendo Shayo,{note}".replace(",", separator)
+  expect mistakes_with_full_names(text) == [
+    "2: the note seems to name another pupil: put her under \"apart from\", after a ;, or reword it",
+  ]
+}
+
+test "a note may mention the girls in its own request, or use a word that's also a name" {
+  note = each("Pendo Shayo", "Imani is afraid of Pendo Shayo", "her guardian said so", "?")
+  expect mistakes_with_full_names("pupil,apart from,note\nImani Ngowi,Pendo Shayo,{note}") == []
+}
+
+test "a second note can't hide a name in the first" {
+  expect mistakes("pupil,apart from,note,note\nAsha,Zuri,Neema,a quarrel")
+    == ["1: more than one column is headed \"note\""]
+}

@@ -29,8 +29,8 @@ pub fn mistake_in(row: Int, message: Str) -> Mistakes {
 }
 
 // The sheet has to have all of the `required` headings, so that a misspelled one can't hide a
-// column.
-pub fn read(bytes: [u8], required: [Str]) -> Sheet {
+// column. Neither those nor the `optional` ones may be repeated, or one cell would hide another.
+pub fn read(bytes: [u8], required: [Str], optional: [Str] = []) -> Sheet {
   text = bytes.utf8() else fail mistake_in(1, "the file isn't UTF-8 text: save it as \"CSV UTF-8\"")
   lines = filled_lines(text) catch e { fail mistake_in(e.line, e.kind.message().text()) }
   [(heading_row, first), ..] = lines else fail mistake_in(
@@ -40,12 +40,13 @@ pub fn read(bytes: [u8], required: [Str]) -> Sheet {
 
   headings = first.map(heading => key(heading))
   for name in required {
-    count = headings.count(heading => heading == name)
-    if count == 0 {
+    if not headings.any(heading => heading == name) {
       fail mistake_in(heading_row, "no column is headed \"{name}\"")
     }
+  }
 
-    if count > 1 {
+  for name in required + optional {
+    if headings.count(heading => heading == name) > 1 {
       fail mistake_in(heading_row, "more than one column is headed \"{name}\"")
     }
   }
