@@ -41,5 +41,6 @@ SPEC.md leaves these open. Each has the answer that the program takes for now.
 - A note that seems to name a pupil who isn't in its row's request is a mistake, since a comma in
   place of a `;` puts a name there. It seems to if it has every word of her name, or if half of its
   words, or of those between two `;`, are from her name.
+- If a column of the matron's own follows `needs`, a second need in it is a mistake, for that reason.
 - A message about the confidential sheet gives the row, and never a name.
 - `--post` and `--save` refuse to write over an input, or over each other.

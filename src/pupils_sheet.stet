@@ -4,9 +4,9 @@ import ./plan { Plan }
 import ./sheet { BadRow, Row, Sheet }
 import ./study
 
-fn roll_in(bytes: [u8]) -> Sheet {
-  sheet.read(bytes, ["name", "year", "role", "study", "needs", "wishes", "room", "bed"])
-}
+const headings: [Str] = ["name", "year", "role", "study", "needs", "wishes", "room", "bed"]
+
+fn roll_in(bytes: [u8]) -> Sheet { sheet.read(bytes, headings) }
 
 pub fn read(bytes: [u8], building: Building) -> Hostel {
   roll = roll_in(bytes)
@@ -41,7 +41,7 @@ pub fn read(bytes: [u8], building: Building) -> Hostel {
       year: year_in(row),
       role: role_in(row),
       study: hours_in(row),
-      needs: needs_in(row),
+      needs: needs_in(row, roll.heading_after("needs")),
       wishes: wishes_in(row, girl, girl_by_key),
       home_room,
       home_bed,
@@ -87,17 +87,32 @@ fn hours_in(row: Row) -> study.Hours {
   study.parse(row.items("study")) else fail row.unexpected("study", "hours such as 19:00-21:30")
 }
 
-fn needs_in(row: Row) -> Needs {
-  var needs = Needs {}
-  for need in row.items("needs") {
-    match sheet.key(need) {
-      "low" | "low bunk" => needs.low_bunk = true
-      "ground" | "ground floor" => needs.ground_floor = true
-      else => fail row.unexpected("needs", "low, ground, low;ground or blank")
+type Need = low_bunk | ground_floor
+
+table need_called(key: Str) -> Need? {
+  "low" or "low bunk"        => :low_bunk
+  "ground" or "ground floor" => :ground_floor
+  else                       => none
+}
+
+fn needs_in(row: Row, next_heading: Text?) -> Needs {
+  needs = row.items("needs").map(
+    item => need_called(sheet.key(item))
+      else fail row.unexpected("needs", "low, ground, low;ground or blank")
+  )
+
+  // A comma in place of a ; pushes her second need into the next column, which may never be read.
+  if not needs.is_empty()
+      and next_heading is some(next)
+      and not headings.has(next)
+      and need_called(sheet.key(row.cell(next))) is some(stray)
+      and not needs.has(stray) {
+    fail BadRow {
+      message: "the cell after \"needs\" looks like a need: write low;ground in one cell",
     }
   }
 
-  needs
+  Needs { low_bunk: needs.has(:low_bunk), ground_floor: needs.has(:ground_floor) }
 }
 
 fn wishes_in(row: Row, girl: Size, girl_by_key: Map<Text, Size>) -> List<Size> {

@@ -44,6 +44,24 @@ test "reports every cell that can't be read" {
   ]
 }
 
+fn needs_before_a_remark(cells: Str) -> Needs {
+  building = beds_sheet.read("room,floor,bed,bunk")
+  read(
+    "name,year,role,study,wishes,room,bed,needs,remark\nA,1,,,,,,{cells}",
+    building,
+  ).pupils[0].needs
+}
+
+test "a need that slips into a column of the matron's own is refused, and not lost" {
+  expect needs_before_a_remark(each("low,ground", "Ground floor, Low bunk")) fails sheet.Mistakes {
+    ..,
+  }
+
+  expect needs_before_a_remark("low;ground,low") == Needs { low_bunk: true, ground_floor: true }
+  expect needs_before_a_remark("low,a bad knee") == Needs { low_bunk: true }
+  expect needs_before_a_remark(",ground") == Needs {}
+}
+
 test "a name has to mean exactly one other girl" {
   expect mistakes(["A,1,,,,Z", "B,1,,,,B", "C,1,,,,A;a", "a,2"]) == [
     "2: she wishes for \"Z\", but no pupil has that name",

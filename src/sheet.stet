@@ -90,6 +90,10 @@ fn row_under(headings: [Text], number: Size, cells: [Text]) -> Row {
   row
 }
 
+pub fn Sheet.heading_after(self, heading: Str) -> Text? {
+  @headings.get((try @headings.find(heading)) + 1)
+}
+
 // A new value for one of a sheet's cells.
 pub data Change { row: Size, heading: Text, value: Text }
 
