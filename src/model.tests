@@ -8,12 +8,24 @@ import ./samples { hostel_of, requests_of }
 
 pub data Case { hostel: Hostel, requests: Requests }
 
+// `requests` is the chance that one girl asks to be kept from another.
+data Mix { rooms: Int, beds_in_room: Int, girls: Int, requests: F64, settled: F64 }
+
 // Has up to 6 girls, and up to 4 rooms of up to 3 beds.
 pub fn small_case(seed: Int) -> Case {
+  random_case(seed, Mix { rooms: 4, beds_in_room: 3, girls: 6, requests: 0.08, settled: 0.5 })
+}
+
+// Most of its girls are settled, and so many are kept apart that few can move without another.
+pub fn tangled_case(seed: Int) -> Case {
+  random_case(seed, Mix { rooms: 3, beds_in_room: 5, girls: 7, requests: 0.15, settled: 0.8 })
+}
+
+fn random_case(seed: Int, mix: Mix) -> Case {
   var rng = random.new(seed), rooms = "", homes = List<Text>()
-  for room in 0..1 + rng.below(4) {
+  for room in 0..1 + rng.below(mix.rooms) {
     letters = if rng.chance(0.5) { "LH" } else { "lh" }
-    for bed in 0..1 + rng.below(3) {
+    for bed in 0..1 + rng.below(mix.beds_in_room) {
       at = rng.below(2)
       rooms.add(letters[at..at + 1])
       homes.push("R{room},{bed + 1}")
@@ -23,7 +35,7 @@ pub fn small_case(seed: Int) -> Case {
   }
 
   rng.shuffle(edit homes)
-  count = max(0, min(6, homes.size + 1) - rng.below(3))
+  count = max(0, min(mix.girls, homes.size + 1) - rng.below(3))
   var pupils = List<Text>(), rows = List<Text>()
   for girl in 0..count {
     role = pick(edit rng, ["new", "senior", ""])
@@ -31,10 +43,10 @@ pub fn small_case(seed: Int) -> Case {
     needs = pick(edit rng, ["", "", "", "", "", "", "", "low", "ground", "low;ground"])
     others = List.filled_by(count, other => other).filter(other => other != girl)
     wishes = rng.sample(others, rng.below(others.size + 1)).map(other => "G{other}").join(";")
-    home: Text = if girl < homes.size and rng.chance(0.5) { homes[girl] } else { "" }
+    home: Text = if girl < homes.size and rng.chance(mix.settled) { homes[girl] } else { "" }
     pupils.push("G{girl},{1 + rng.below(4)},{role},{study},{needs},{wishes},{home}")
     for other in others {
-      if rng.chance(0.08) { rows.push("G{girl},G{other}") }
+      if rng.chance(mix.requests) { rows.push("G{girl},G{other}") }
     }
   }
 
@@ -74,7 +86,10 @@ fn Case.add_plans(self, edit beds: List<Size>, edit by_rooms: Map<List<Size>, Li
     return
   }
 
-  for bed in 0..@hostel.beds.size {
+  // Of a room's free beds, one low and one high are enough to try.
+  var tried = Set<(Size, Bool)>()
+  for bed, kind in @hostel.beds {
+    if beds.has(bed) or not tried.add((kind.room, kind.is_low)) { continue }
     beds.push(bed)
     @add_plans(edit beds, edit by_rooms)
     _ = beds.pop()

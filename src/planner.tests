@@ -2,7 +2,7 @@ import random
 import ./apart
 import ./beds_sheet
 import ./findings
-import ./model { small_case }
+import ./model { Case, small_case, tangled_case }
 import ./posted
 import ./pupils_sheet
 import ./report
@@ -15,7 +15,8 @@ fn rooms_for(rooms: Str, pupils: [Text], rows: [Text] = [], moves: Size = 2) -> 
 }
 
 test "finds a plan whenever there is one" {
-  case = small_case(each(0..400))
+  seed = each(0..400)
+  case = if each(false, true) { small_case(seed) } else { tangled_case(seed) }
   made = make_plan(case.hostel, case.requests, 2, rounds: 10) catch refusal {
     expect refusal is not :gave_up
     expect case.every_plan().is_empty()
@@ -46,6 +47,40 @@ test "a small hostel gets the best plan there is" {
   moves = seed % 3
   lowest = case.every_plan().map(beds => case.cost(beds, moves)).min() else return
   expect case.cost(make_plan(case.hostel, case.requests, moves).beds, moves) == lowest
+}
+
+test "girls whom requests tie together are moved as one, and no more than is needed" {
+  pupils: List<Text> = [
+    "G0,1,new,19:00-21:00",
+    "G1,4,senior,19:00-21:00,,G4;G3,R0,1",
+    "G2,3,,4:00-6:00,,G3,R1,2",
+    "G3,2,,,low,G2;G4;G1,R0,3",
+    "G4,2,senior,,,G0;G3;G1,R1,1",
+  ]
+  expect rooms_for("HHHH hllh", pupils, ["G0,G1", "G4,G2", "G4,G2", "G2,G0"], moves: 0)
+    == [1, 0, 0, 1, 1]
+}
+
+// Exchanges and rotations alone miss the best plan for these, and for two they miss a senior.
+test "a tangled hostel gets the best plan there is" {
+  seed = each(1355, 3371, 7551, 10339, 11106, 18866, 20870, 22001, 22543)
+  case = tangled_case(seed)
+  moves = seed % 3
+  lowest = case.every_plan().map(beds => case.cost(beds, moves)).min()
+  expect lowest == case.cost(make_plan(case.hostel, case.requests, moves).beds, moves)
+}
+
+// This doesn't look at the table of points, which the planner and the model's cost both use.
+fn harm(case: Case, beds: [Size], allowed_moves: Int) -> (Int, Int) {
+  (case.without_senior(beds), max(0, case.moves(beds) - allowed_moves))
+}
+
+test "no newcomer lacks a senior needlessly, and nobody is moved beyond the allowance for a wish" {
+  seed = each(0..200)
+  case = tangled_case(seed)
+  moves = seed % 3
+  least = case.every_plan().map(beds => harm(case, beds, moves)).min() else return
+  expect harm(case, make_plan(case.hostel, case.requests, moves).beds, moves) == least
 }
 
 test "settled friends are brought together only within the allowance of moves" {

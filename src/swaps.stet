@@ -1,6 +1,10 @@
 // Random changes to a draft in which every girl has a room, and a way to try them.
 import random { Rng }
 import ./draft { Draft }
+import ./layout { Layout }
+
+// A longer chain would take long to try, and would seldom pay.
+const longest_chain = 8
 
 pub data Move { girl: Size, from: Size, to: Size }
 
@@ -9,10 +13,10 @@ pub fn propose(draft: Draft, edit rng: Rng) -> List<Move> {
   girl = rng.below(draft.layout.room_of.size)
   to = likely_room(draft, edit rng, girl)
   if to == draft.layout.room(girl) { return [] }
-  if rng.below(4) == 0 {
-    rotation(draft, edit rng, girl, to)
-  } else {
-    exchange(draft, edit rng, girl, to)
+  match rng.below(16) {
+    0 => chain(draft, edit rng, girl, to)
+    1..=4 => rotation(draft, edit rng, girl, to)
+    else => exchange(draft, edit rng, girl, to)
   }
 }
 
@@ -108,4 +112,42 @@ fn rotation(draft: Draft, edit rng: Rng, girl: Size, to: Size) -> List<Move> {
   }
 
   moves
+}
+
+// Whoever is in her way leaves, and so does whoever is in that girl's way, and so on. When requests
+// tie several girls together, no smaller change may keep the rules.
+fn chain(draft: Draft, edit rng: Rng, girl: Size, to: Size) -> List<Move> {
+  layout = draft.layout
+  var moves: List<Move> = [Move { girl, from: layout.room(girl), to }], settled = 0
+  while settled < moves.size <= longest_chain {
+    move = moves[settled]
+    if rng.choice(in_the_way(layout, moves, move)) is some(other) {
+      next = if rng.below(2) == 0 { move.from } else { likely_room(draft, edit rng, other) }
+      moves.push(Move {
+        girl: other,
+        from: move.to,
+        to: if next == move.to { move.from } else { next },
+      })
+    } else {
+      settled += 1
+    }
+  }
+
+  if settled == moves.size { moves } else { [] }
+}
+
+// Returns the girls of whom one has to leave before `move`, which is one of `moves`, can be made.
+fn in_the_way(layout: Layout, moves: [Move], move: Move) -> List<Size> {
+  staying = layout.members[move.to].filter(girl => not moves.any(each => each.girl == girl))
+  kept_from = staying.filter(girl => layout.kept_from[move.girl].has(girl))
+  if not kept_from.is_empty() { return kept_from }
+
+  pupils = layout.hostel.pupils
+  shape = layout.shapes[move.to]
+  inside = staying + moves.filter(each => each.to == move.to).map(each => each.girl)
+  if inside.count(girl => pupils[girl].needs.low_bunk) > shape.low_beds {
+    return staying.filter(girl => pupils[girl].needs.low_bunk)
+  }
+
+  if inside.size > shape.beds { staying } else { [] }
 }

@@ -1,10 +1,9 @@
 import ./bunks
-import ./layout { Layout }
-import ./model { small_case }
+import ./model { small_case, tangled_case }
 
 test "a change keeps the rules, and one that's refused changes nothing" {
   seed = each(0..150)
-  case = small_case(seed)
+  case = if each(false, true) { small_case(seed) } else { tangled_case(seed) }
   start = case.every_plan().first() else return
   if start.is_empty() { return }
   var draft = Draft(Layout(case.hostel, case.requests), 1), rng = random.new(seed)
