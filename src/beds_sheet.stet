@@ -1,11 +1,11 @@
 // Reads the sheet of beds, which has a row for each bed.
-import ./hostel { Bed, Building, Room }
+import ./hostel { Bed, Building }
 import ./sheet { BadRow, Row }
 
 type Floor = numbered(u64) | upper
 
 pub fn read(bytes: [u8]) -> Building {
-  var rooms = List<Room>(), floors = List<Floor>(), beds = List<Bed>()
+  var building = Building(), floors = List<Floor>()
   var room_by_key = Map<Text, Size>(), seen = Set<(Size, Text)>()
   sheet.read(bytes, ["room", "floor", "bed", "bunk"]).each_row(row => {
     room_name = row.label("room")
@@ -13,9 +13,9 @@ pub fn read(bytes: [u8]) -> Building {
     floor = floor_in(row)
     is_low = is_low_bunk(row)
 
-    room: Size = room_by_key.get_or_insert(sheet.key(room_name), rooms.size)
-    if room == rooms.size {
-      rooms.push(Room { name: room_name, is_ground: floor is :numbered(0), beds: [] })
+    room: Size = room_by_key.get_or_insert(sheet.key(room_name), building.rooms.size)
+    if room == building.rooms.size {
+      building.add_room(room_name, floor is :numbered(0))
       floors.push(floor)
     }
 
@@ -27,11 +27,10 @@ pub fn read(bytes: [u8]) -> Building {
       fail BadRow { message: "room {room_name} already has a bed {name}" }
     }
 
-    rooms[room].beds.push(beds.size)
-    beds.push(Bed { room, name, is_low })
+    building.add_bed(Bed { room, name, is_low })
   })
 
-  Building { rooms, beds }
+  building
 }
 
 fn floor_in(row: Row) -> Floor {

@@ -1,3 +1,5 @@
+import ./hostel { Room }
+
 fn mistakes(rows: Str) -> List<Text> {
   _ = read("room,floor,bed,bunk\n{rows}") catch e {
     return e.all.map(it => "{it.row}: {it.message}")

@@ -5,8 +5,34 @@ import ./study
 pub data Room { name: Text, is_ground: Bool, beds: List<Size> }
 pub data Bed { room: Size, name: Text, is_low: Bool }
 
-pub data Building { rooms: List<Room>, beds: List<Bed> }
-  where every bed in beds { bed.room < rooms.size }
+// The check of a plan goes by each bed's `room`, and the search and the bed lists by each room's
+// `beds`. So a room has to list the beds that are in it, once each, and no others.
+pub spec fn rooms_list_their_beds(rooms: [Room], beds: [Bed]) -> Bool {
+  (every number, bed in beds { bed.room < rooms.size and rooms[bed.room].beds.has(number) })
+    and every number, room in rooms {
+      every at, bed in room.beds {
+        bed < beds.size
+          and beds[bed].room == number
+          and every earlier in 0..at { room.beds[earlier] < bed }
+      }
+    }
+}
+
+pub type Building { pub readonly rooms: List<Room> = [], pub readonly beds: List<Bed> = [] }
+  claim rooms_list_their_beds(@rooms, @beds)
+
+pub fn Building.new() -> Building { Building {} }
+
+pub fn Building.add_room(edit self, name: Str, is_ground: Bool) {
+  @rooms.push(Room { name, is_ground, beds: [] })
+}
+
+pub fn Building.add_bed(edit self, take bed: Bed) {
+  require bed.room < @rooms.size
+
+  @rooms[bed.room].beds.push(@beds.size)
+  @beds.push(bed)
+}
 
 // A senior is a returning girl who is willing to look after newcomers.
 pub type Role = newcomer | returning | senior
@@ -28,7 +54,16 @@ pub fn Pupil.can_look_after(self, newcomer: Pupil) -> Bool {
   @role is :senior and @year > newcomer.year
 }
 
-pub data Hostel { rooms: List<Room>, beds: List<Bed>, pupils: List<Pupil> }
-  where (every bed in beds { bed.room < rooms.size }) and every pupil in pupils {
+pub type Hostel {
+  pub readonly rooms: List<Room>,
+  pub readonly beds: List<Bed>,
+  pub readonly pupils: List<Pupil>,
+}
+  where every pupil in pupils {
     every friend in pupil.wishes { friend < pupils.size }
   }
+  claim rooms_list_their_beds(@rooms, @beds)
+
+pub fn Hostel.new(building: Building, take pupils: List<Pupil>) -> Hostel {
+  Hostel { rooms: building.rooms, beds: building.beds, pupils }
+}

@@ -6,6 +6,8 @@ import ./hostel { Hostel }
 // `beds` has each girl's bed. A Plan holds no requests, so nothing made from it can show one.
 pub type Plan { pub readonly hostel: Hostel, pub readonly beds: List<Size> }
   claim has_a_bed_each(@hostel, @beds)
+  claim no_bed_is_shared(@beds)
+  claim needs_are_met(@hostel, @beds)
 
 pub spec fn has_a_bed_each(hostel: Hostel, beds: [Size]) -> Bool {
   beds.size == hostel.pupils.size and every bed in beds { bed < hostel.beds.size }

@@ -48,7 +48,7 @@ pub fn read(bytes: [u8], building: Building) -> Hostel {
     })
   })
 
-  Hostel { rooms: building.rooms, beds: building.beds, pupils }
+  Hostel(building, pupils)
 }
 
 // Returns the sheet that the plan was made from, with each girl settled in her new room and bed.
