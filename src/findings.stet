@@ -42,6 +42,14 @@ fn has_a_senior(plan: Plan, girl: Size) -> Bool {
 
 // Whether she is a senior to some newcomer in her room.
 pub fn is_acting_senior(plan: Plan, girl: Size) -> Bool {
+  require girl < plan.beds.size
+  claim result
+    == (plan.hostel.pupils[girl].role is :senior and any other, pupil in plan.hostel.pupils {
+      pupil.role is :newcomer
+        and pupil.year < plan.hostel.pupils[girl].year
+        and plan.room_of(other) == plan.room_of(girl)
+    })
+
   senior = plan.hostel.pupils[girl]
   if senior.role is not :senior { return false }
   for other, pupil in plan.hostel.pupils {

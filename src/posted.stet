@@ -2,19 +2,72 @@
 // given the requests to be kept apart, and it has to stay that way.
 import unicode
 import ./findings
+import ./hostel { Room }
 import ./plan { Plan }
 
 pub fn bed_lists(plan: Plan) -> Text uses nothing {
-  var text = "BED LISTS\n"
-  for room in plan.hostel.rooms {
-    text.add("\nRoom {room.name}{if room.is_ground { " (ground floor)" } else { "" }}\n")
-    text.add(unicode.format_table(room.beds.map(bed => bed_line(plan, bed)), []))
-  }
+  // Each room's list is printed once, and nothing else is.
+  claim result.bytes
+    == "BED LISTS\n".bytes
+      + range_list(0, plan.hostel.rooms.size).flat_map(room => room_list(plan, room).bytes)
 
+  var text = "BED LISTS\n"
+  for room in 0..plan.hostel.rooms.size { text.add(room_list(plan, room)) }
   text
 }
 
+fn room_list(plan: Plan, room: Size) -> Text {
+  require room < plan.hostel.rooms.size
+  claim result == heading(plan.hostel.rooms[room]) + unicode.format_table(bed_lines(plan, room), [])
+
+  heading(plan.hostel.rooms[room]) + unicode.format_table(bed_lines(plan, room), [])
+}
+
+fn heading(room: Room) -> Text {
+  claim result.starts_with("\nRoom {room.name}")
+
+  "\nRoom {room.name}{if room.is_ground { " (ground floor)" } else { "" }}\n"
+}
+
+spec fn has_name(line: [Text], name: Str) -> Bool { line.size == 4 and line[2] == name }
+
+fn bed_lines(plan: Plan, room: Size) -> List<List<Text>> {
+  require room < plan.hostel.rooms.size
+
+  // No girl is left off her room's list, and she's shown in the bed that was checked for her.
+  claim every girl, pupil in plan.hostel.pupils {
+    if plan.room_of(girl) == room {
+      any line in result {
+        has_name(line, pupil.name) and line[0] == "  bed {plan.hostel.beds[plan.beds[girl]].name}"
+      }
+    }
+  }
+
+  // Nobody is shown in another room, or twice.
+  claim every girl, pupil in plan.hostel.pupils {
+    if every other, namesake in plan.hostel.pupils {
+      other == girl or namesake.name != pupil.name
+    } {
+      every at, line in result {
+        if has_name(line, pupil.name) {
+          plan.room_of(girl) == room
+            and every earlier in 0..at { not has_name(result[earlier], pupil.name) }
+        }
+      }
+    }
+  }
+
+  plan.hostel.rooms[room].beds.map(bed => bed_line(plan, bed))
+}
+
 fn bed_line(plan: Plan, number: Size) -> List<Text> {
+  require number < plan.hostel.beds.size
+  claim result.size == if plan.beds.has(number) { 4 } else { 3 }
+  claim result[0] == "  bed {plan.hostel.beds[number].name}"
+  claim every girl, pupil in plan.hostel.pupils {
+    if plan.beds[girl] == number { has_name(result, pupil.name) }
+  }
+
   bed = plan.hostel.beds[number]
   place: List<Text> = ["  bed {bed.name}", if bed.is_low { "low" } else { "high" }]
   girl = plan.beds.find(number) else return place + ["-"]

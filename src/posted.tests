@@ -1,0 +1,62 @@
+import random
+import ./beds_sheet
+import ./model { small_case }
+import ./plan as plans
+import ./pupils_sheet
+import ./samples { beds_text, pupils_text, requests_of }
+
+// Reads the lists as a girl would: each bed's line, with the room that it's under.
+fn read_back(lists: Str) -> List<Text> {
+  var room = "", lines = List<Text>()
+  for line in lists.lines()[1..] {
+    words = line.words().map(word => "{word}")
+    match words {
+      [] => {}
+      ["Room", name, ..] => room = name
+      else => lines.push("{room} {words.join(" ")}")
+    }
+  }
+
+  lines
+}
+
+fn expected_lines(plan: Plan) -> List<Text> {
+  hostel = plan.hostel
+  var occupants = List<Text>.filled(hostel.beds.size, "-")
+  for girl, pupil in hostel.pupils {
+    var role = if pupil.role is :newcomer { ", new" } else { "" }
+    for other, younger in hostel.pupils {
+      if pupil.role is :senior
+          and younger.role is :newcomer
+          and younger.year < pupil.year
+          and hostel.beds[plan.beds[other]].room == hostel.beds[plan.beds[girl]].room {
+        role = ", senior"
+      }
+    }
+
+    occupants[plan.beds[girl]] = "{pupil.name} year {pupil.year}{role}"
+  }
+
+  List.filled_by(hostel.beds.size, number => {
+    bed = hostel.beds[number]
+    "{hostel.rooms[bed.room].name} bed {bed.name} {if bed.is_low { "low" } else { "high" }} {occupants[number]}"
+  })
+}
+
+test "the lists show every bed once, with its girl, and nothing more" {
+  case = small_case(each(0..100))
+  for beds in case.every_plan().first_items(20) {
+    plan = plans.approve(case.hostel, case.requests, beds) else panic("the model allows it")
+    expect read_back(bed_lists(plan)) == expected_lines(plan)
+  }
+}
+
+test "a room's beds are listed together, however the sheet was sorted" {
+  var rng = random.new(each(0..20)), rows = beds_text("LHL lh l hh").lines().map(row => "{row}")
+  rng.shuffle(edit rows[1..])
+  building = beds_sheet.read(rows.join("\n"))
+  hostel = pupils_sheet.read(pupils_text(["A,1,new", "B,4,senior", "C,2", "D,2", "E,3"]), building)
+  plan =
+    plans.approve(hostel, requests_of(hostel, []), [6, 1, 4, 0, 3]) else panic("nobody has a need")
+  expect read_back(bed_lists(plan)).sorted() == expected_lines(plan).sorted()
+}
