@@ -3,7 +3,7 @@
 import ./apart { Requests }
 import ./plan { Plan }
 
-spec fn is_looked_after(plan: Plan, girl: Int) -> Bool {
+pub spec fn is_looked_after(plan: Plan, girl: Int) -> Bool {
   pupils = plan.hostel.pupils
   0 <= girl < pupils.size and any other in 0..pupils.size {
     plan.room_of(other) == plan.room_of(girl)
@@ -72,16 +72,20 @@ spec fn ranks_above_her_roommates(plan: Plan, girl: Int, friend: Int) -> Bool {
   }
 }
 
+pub spec fn would_both_rather(plan: Plan, requests: Requests, girl: Size, friend: Size) -> Bool {
+  ranks_above_her_roommates(plan, girl, friend)
+    and ranks_above_her_roommates(plan, friend, girl)
+    and not requests.pairs.has((girl, friend))
+    and not requests.pairs.has((friend, girl))
+}
+
 // Returns each two girls who rank one another above everyone in their own rooms.
 pub fn rather_together(plan: Plan, requests: Requests) -> List<(Size, Size)> {
+  claim every pair in result { pair.0 < pair.1 < plan.beds.size }
   claim every girl in 0..plan.beds.size {
     every friend in 0..plan.beds.size {
       result.has((girl, friend))
-        == (girl < friend
-          and ranks_above_her_roommates(plan, girl, friend)
-          and ranks_above_her_roommates(plan, friend, girl)
-          and not requests.pairs.has((girl, friend))
-          and not requests.pairs.has((friend, girl)))
+        == (girl < friend and would_both_rather(plan, requests, girl, friend))
     }
   }
 

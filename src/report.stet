@@ -5,16 +5,22 @@ import ./apart { Requests }
 import ./findings
 import ./plan { Plan }
 
+const no_senior_title = "Rooms with newcomers who have no senior"
+const pairs_title = "Pairs who would both rather be together"
+
 pub fn for_matron(plan: Plan, requests: Requests) -> Text {
-  keen = findings.rather_together(plan, requests)
-  keen_set = Set.of(keen)
-  others = findings.parted_friends(plan, requests).filter(pair => not keen_set.has(pair))
+  claim result.contains(section(no_senior_title, rooms_without_a_senior(plan)))
+  claim result.contains(section(pairs_title, keen_pairs(plan, requests)))
+
   "REPORT FOR THE MATRON (not for posting)\n\n{wishes_met(plan)}\n"
-    + section("Rooms with newcomers who have no senior", rooms_without_a_senior(plan))
-    + section("Pairs who would both rather be together", pair_rows(plan, keen))
+    + section(no_senior_title, rooms_without_a_senior(plan))
+    + section(pairs_title, keen_pairs(plan, requests))
     + section("Settled girls who change rooms", room_changes(plan))
     + section("Settled girls who only change beds", bed_changes(plan))
-    + section("Other mutual wishes not met, where one has a higher wish", pair_rows(plan, others))
+    + section(
+      "Other mutual wishes not met, where one has a higher wish",
+      other_pairs(plan, requests),
+    )
 }
 
 fn wishes_met(plan: Plan) -> Text {
@@ -30,7 +36,57 @@ fn wishes_met(plan: Plan) -> Text {
   "Girls with someone they wished for: {with_a_wish} of {wishing} ({with_first_wish} with their first wish)"
 }
 
+spec fn is_row_for(row: [Text], plan: Plan, girl: Size, friend: Size) -> Bool {
+  girl < friend < plan.beds.size
+    and row.size == 2
+    and row[0] == "{plan.hostel.pupils[girl].name} ({plan.hostel.rooms[plan.room_of(girl)].name})"
+    and row[1]
+      == "and {plan.hostel.pupils[friend].name} ({plan.hostel.rooms[plan.room_of(friend)].name})"
+}
+
+fn keen_pairs(plan: Plan, requests: Requests) -> List<List<Text>> {
+  // Every two girls who would both rather be together have a row, and no others do.
+  claim every friend in 0..plan.beds.size {
+    every girl in 0..friend {
+      if findings.would_both_rather(plan, requests, girl, friend) {
+        any row in result { is_row_for(row, plan, girl, friend) }
+      }
+    }
+  }
+
+  claim every row in result {
+    any friend in 0..plan.beds.size {
+      any girl in 0..friend {
+        is_row_for(row, plan, girl, friend)
+          and findings.would_both_rather(plan, requests, girl, friend)
+      }
+    }
+  }
+
+  pair_rows(plan, findings.rather_together(plan, requests))
+}
+
+fn other_pairs(plan: Plan, requests: Requests) -> List<List<Text>> {
+  // The matron isn't prompted to put together two girls who are kept apart.
+  claim every row in result {
+    any friend in 0..plan.beds.size {
+      any girl in 0..friend {
+        is_row_for(row, plan, girl, friend)
+          and not requests.pairs.has((girl, friend))
+          and not requests.pairs.has((friend, girl))
+      }
+    }
+  }
+
+  keen = Set.of(findings.rather_together(plan, requests))
+  pair_rows(plan, findings.parted_friends(plan, requests).filter(pair => not keen.has(pair)))
+}
+
 fn pair_rows(plan: Plan, pairs: [(Size, Size)]) -> List<List<Text>> {
+  proved require every pair in pairs { pair.0 < pair.1 < plan.beds.size }
+  claim result.size == pairs.size
+  claim every at, pair in pairs { is_row_for(result[at], plan, pair.0, pair.1) }
+
   pairs.map(((girl, friend)) => [with_room(plan, girl), "and {with_room(plan, friend)}"])
 }
 
@@ -39,23 +95,74 @@ fn with_room(plan: Plan, girl: Size) -> Text {
 }
 
 fn section(title: Str, rows: [List<Text>]) -> Text {
+  claim if not rows.is_empty() {
+    result.bytes
+      == "\n{title}: {rows.size}\n".bytes
+        + unicode.format_table(rows, []).lines().flat_map(line => "  {line}\n".bytes)
+  }
+
   if rows.is_empty() { return "\n{title}: none\n" }
   var text = "\n{title}: {rows.size}\n"
   for line in unicode.format_table(rows, []).lines() { text.add("  {line}\n") }
   text
 }
 
+spec fn lacks_a_senior(plan: Plan, girl: Size) -> Bool {
+  girl < plan.beds.size
+    and plan.hostel.pupils[girl].role is :newcomer
+    and not findings.is_looked_after(plan, girl)
+}
+
+spec fn is_row_for_room(row: [Text], plan: Plan, room: Size) -> Bool {
+  room < plan.hostel.rooms.size
+    and row.size == 2
+    and row[0] == "Room {plan.hostel.rooms[room].name}"
+    and row[1] == names_in(plan, findings.without_a_senior(plan), room).join("; ")
+}
+
 fn rooms_without_a_senior(plan: Plan) -> List<List<Text>> {
+  // Each room in which a newcomer has no senior has a row, and no other room does.
+  claim every girl in 0..plan.beds.size {
+    if lacks_a_senior(plan, girl) {
+      any row in result { is_row_for_room(row, plan, plan.room_of(girl)) }
+    }
+  }
+
+  claim every row in result {
+    any girl in 0..plan.beds.size {
+      lacks_a_senior(plan, girl) and is_row_for_room(row, plan, plan.room_of(girl))
+    }
+  }
+
   newcomers = findings.without_a_senior(plan)
   var rows = List<List<Text>>()
   for number, room in plan.hostel.rooms {
-    names = newcomers
-      .filter(girl => plan.room_of(girl) == number)
-      .map(girl => plan.hostel.pupils[girl].name)
+    invariant every girl in 0..plan.beds.size {
+      if lacks_a_senior(plan, girl) and plan.room_of(girl) < number {
+        any row in rows { is_row_for_room(row, plan, plan.room_of(girl)) }
+      }
+    }
+
+    names = names_in(plan, newcomers, number)
     if not names.is_empty() { rows.push(["Room {room.name}", names.join("; ")]) }
   }
 
   rows
+}
+
+// Returns the names of those of `girls` who are in this room.
+fn names_in(plan: Plan, girls: [Size], room: Size) -> List<Text> {
+  claim every girl in girls {
+    if plan.room_of(girl) == room { result.has(plan.hostel.pupils[girl].name) }
+  }
+
+  claim every name in result {
+    any girl in girls {
+      plan.room_of(girl) == room and plan.hostel.pupils[girl].name == name
+    }
+  }
+
+  girls.filter(girl => plan.room_of(girl) == room).map(girl => plan.hostel.pupils[girl].name)
 }
 
 fn room_changes(plan: Plan) -> List<List<Text>> {

@@ -1,3 +1,4 @@
+import ./model { Case, small_case, tangled_case }
 import ./plan as plans
 import ./samples { hostel_of, requests_of }
 
@@ -46,4 +47,69 @@ test "girls who are kept apart are never suggested to each other" {
   report = report_on_friends(each(["A,D;E"], ["D,A", "E,A"]))
   expect report.contains("\nPairs who would both rather be together: none\n")
   expect report.ends_with("where one has a higher wish: none\n")
+}
+
+// Reads a section as the matron would, and checks the count beside its title.
+fn rows_under(title: Str, report: Str) -> List<Text> {
+  part = report.split_text("\n\n").first_where(part => part.starts_with(title))
+    else panic("the report has this section")
+  rows = part.lines()[1..].map(line => line.words().map(word => "{word}").join(" "))
+  expect part.lines()[0] == if rows.is_empty() { "{title}: none" } else { "{title}: {rows.size}" }
+  rows
+}
+
+fn expected_rooms(case: Case, rooms: [Size]) -> List<Text> {
+  pupils = case.hostel.pupils
+  var rows = List<Text>()
+  for room in 0..case.hostel.rooms.size {
+    inside = List
+      .filled_by(pupils.size, girl => girl)
+      .filter(girl => rooms[girl] == room)
+      .map(girl => pupils[girl])
+    alone = inside.filter(
+      pupil => pupil.role is :newcomer
+        and not inside.any(older => older.role is :senior and older.year > pupil.year)
+    )
+    if not alone.is_empty() {
+      rows.push("Room R{room} {alone.map(pupil => pupil.name).join("; ")}")
+    }
+  }
+
+  rows
+}
+
+fn ranks_above_roommates(case: Case, rooms: [Size], girl: Size, friend: Size) -> Bool {
+  wishes = case.hostel.pupils[girl].wishes
+  rank = wishes.find(friend) else return false
+  wishes[..rank + 1].all(wish => rooms[wish] != rooms[girl])
+}
+
+fn expected_pairs(case: Case, rooms: [Size]) -> List<Text> {
+  var rows = List<Text>()
+  for girl in 0..rooms.size {
+    for friend in girl + 1..rooms.size {
+      if case.requests.pairs.has_any(Set.of([(girl, friend), (friend, girl)])) { continue }
+      if ranks_above_roommates(case, rooms, girl, friend)
+          and ranks_above_roommates(case, rooms, friend, girl) {
+        rows.push("G{girl} (R{rooms[girl]}) and G{friend} (R{rooms[friend]})")
+      }
+    }
+  }
+
+  rows
+}
+
+test "the printed report has exactly the rooms, the pairs and the moves, for any plan" {
+  seed = each(0..100)
+  case = if each(false, true) { small_case(seed) } else { tangled_case(seed) }
+  for beds in case.every_plan().first_items(20) {
+    plan = plans.approve(case.hostel, case.requests, beds) else panic("the model allows it")
+    report = for_matron(plan, case.requests)
+    rooms = beds.map(bed => case.hostel.beds[bed].room)
+    expect rows_under("Rooms with newcomers who have no senior", report)
+      == expected_rooms(case, rooms)
+    expect rows_under("Pairs who would both rather be together", report)
+      == expected_pairs(case, rooms)
+    expect rows_under("Settled girls who change rooms", report).size == case.moves(beds)
+  }
 }
