@@ -3,6 +3,7 @@ import cli
 import io
 import ./apart
 import ./beds_sheet
+import ./plan as plans
 import ./planner
 import ./posted
 import ./pupils_sheet
@@ -72,7 +73,48 @@ fn write(output: cli.File, text: Str) {
   }
 }
 
+fn print(lists: Str, matrons_report: Str) {
+  io.with_stdout(add => add("{lists}\n{matrons_report}")) catch e {
+    fail stop(:lost_output, e.unquoted())
+  }
+}
+
+// So the claims on `run` cover all of the output, apart from --help and messages about mistakes.
+claim never uses files except [files.read, write]
+claim never uses Stdout except [write, print, cli.read, cli.report]
+claim never uses write except [run]
+claim never uses print except [run]
+
 fn run(options: Options) {
+  // The lists are of a plan that keeps the rules for the hostel and the requests that were read.
+  claim before posted.bed_lists(shown) {
+    last pupils_sheet.read(_, _) returned hostel
+      and last apart.read(_, _) returned requests
+      and shown.hostel == hostel
+      and plans.keeps_the_rules(hostel, requests, shown.beds)
+  }
+
+  // No file gets the report or the requests, and only the one to be saved gets the pupils' sheet.
+  claim before write(file, text) {
+    (last posted.bed_lists(_) returned lists and text == lists)
+      or (identical(options.save, some(file))
+        and last pupils_sheet.with_plan(_, _) returned saved
+        and text == saved)
+  }
+
+  // The report that's printed is about the same plan as the lists.
+  claim before print(lists, matrons_report) {
+    last posted.bed_lists(shown) returned posted_lists
+      and last apart.read(_, _) returned requests
+      and last report.for_matron(reported, heeded) returned text
+      and lists == posted_lists
+      and matrons_report == text
+      and identical(reported, shown)
+      and identical(heeded, requests)
+  }
+
+  claim if succeeds { print returned _ }
+
   for output in [options.post, options.save] {
     for input in [options.beds, options.pupils, options.apart] { refuse_if_same(output, input) }
   }
@@ -97,9 +139,7 @@ fn run(options: Options) {
     write(file, pupils_sheet.with_plan(roll.bytes, plan))
   }
 
-  io.with_stdout(add => add("{lists}\n{report.for_matron(plan, requests)}")) catch e {
-    fail stop(:lost_output, e.unquoted())
-  }
+  print(lists, report.for_matron(plan, requests))
 }
 
 fn main() -> u8 {
