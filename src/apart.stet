@@ -3,7 +3,7 @@
 // has a name in it, since someone may be looking at the matron's screen.
 import unicode
 import ./hostel { Hostel }
-import ./sheet { BadRow, Row }
+import ./sheet { BadRow, Row, Sheet }
 
 pub type Requests { pub readonly pairs: Set<(Size, Size)> }
 
@@ -12,37 +12,96 @@ pub fn Requests.separates(self, girl: Size, other: Size) -> Bool {
   @pairs.has((girl, other)) or @pairs.has((other, girl))
 }
 
+spec fn is_called(hostel: Hostel, girl: Size, name: Str) -> Bool {
+  girl < hostel.pupils.size and sheet.key(hostel.pupils[girl].name) == sheet.key(name)
+}
+
+// Each name under "apart from" is paired with the row's pupil.
+spec fn has_all_of(pairs: Set<(Size, Size)>, hostel: Hostel, row: Row) -> Bool {
+  every name in row.items("apart from") {
+    any pair in pairs {
+      is_called(hostel, pair.0, row.cell("pupil")) and is_called(hostel, pair.1, name)
+    }
+  }
+}
+
+spec fn asks_for(row: Row, hostel: Hostel, pair: (Size, Size)) -> Bool {
+  is_called(hostel, pair.0, row.cell("pupil"))
+    and any name in row.items("apart from") { is_called(hostel, pair.1, name) }
+}
+
+fn sheet_in(bytes: [u8]) -> Sheet {
+  sheet.read(bytes, ["pupil", "apart from"], optional: ["note"])
+}
+
 // Anything that might be a request but can't be read as one is a mistake, and is never skipped.
 pub fn read(bytes: [u8], hostel: Hostel) -> Requests {
-  list = sheet.read(bytes, ["pupil", "apart from"], optional: ["note"])
+  // No request is lost, and none is made up.
+  claim if succeeds {
+    every row in sheet_in(bytes).rows { has_all_of(result.pairs, hostel, row) }
+  }
+
+  claim if succeeds {
+    every pair in result.pairs {
+      any row in sheet_in(bytes).rows { asks_for(row, hostel, pair) }
+    }
+  }
+
+  list = sheet_in(bytes)
   girl_by_key = sheet.index(hostel.pupils.map(pupil => pupil.name))
   name_words = hostel.pupils.map(pupil => words_in(pupil.name))
-  var pairs = Set<(Size, Size)>()
-  list.each_row(row => {
-    if list.headings.any(heading => is_unknown(heading) and not row.cell(heading).is_empty()) {
-      fail BadRow { message: "only the columns pupil, apart from and note can be filled in" }
+  var pairs = Set<(Size, Size)>(), mistakes = List<sheet.Mistake>()
+  for at, row in list.rows {
+    invariant if mistakes.is_empty() {
+      every done in list.rows[..at] { has_all_of(pairs, hostel, done) }
     }
 
-    girl = girl_by_key.get(sheet.key(row.cell("pupil")))
-      else fail BadRow { message: "the name under \"pupil\" isn't a pupil's" }
-    names = row.items("apart from")
-    if names.is_empty() { fail BadRow { message: "\"apart from\" is blank" } }
-    var named: List<Size> = [girl]
-    for name in names {
-      other = girl_by_key.get(sheet.key(name))
-        else fail BadRow { message: "a name under \"apart from\" isn't a pupil's" }
-      if other == girl {
-        fail BadRow { message: "a girl can't be kept apart from herself" }
-      }
-
-      _ = pairs.add((girl, other))
-      named.push(other)
+    {
+      check_columns(row, list.headings)
+      (girl, others) = request_in(row, girl_by_key)
+      check_note(row, others + [girl], name_words)
+      pairs.extend(others.map(other => (girl, other)))
+    } catch bad {
+      mistakes.push(sheet.Mistake { row: row.number, message: bad.message })
     }
+  }
 
-    check_note(row, named, name_words)
-  })
-
+  if not mistakes.is_empty() { fail sheet.Mistakes { all: mistakes } }
   Requests { pairs }
+}
+
+fn check_columns(row: Row, headings: [Text]) {
+  if headings.any(heading => is_unknown(heading) and not row.cell(heading).is_empty()) {
+    fail BadRow { message: "only the columns pupil, apart from and note can be filled in" }
+  }
+}
+
+// Returns the row's pupil, and the girls from whom she's to be kept.
+fn request_in(row: Row, girl_by_key: Map<Text, Size>) -> (Size, List<Size>) {
+  claim if succeeds {
+    girl_by_key.get(sheet.key(row.cell("pupil"))) == result.0
+      and result.1.size == row.items("apart from").size
+      and every at, name in row.items("apart from") {
+        girl_by_key.get(sheet.key(name)) == result.1[at]
+      }
+  }
+
+  girl = girl_by_key.get(sheet.key(row.cell("pupil")))
+    else fail BadRow { message: "the name under \"pupil\" isn't a pupil's" }
+  names = row.items("apart from")
+  if names.is_empty() { fail BadRow { message: "\"apart from\" is blank" } }
+  var others = List<Size>()
+  for name in names {
+    other = girl_by_key.get(sheet.key(name))
+      else fail BadRow { message: "a name under \"apart from\" isn't a pupil's" }
+    if other == girl {
+      fail BadRow { message: "a girl can't be kept apart from herself" }
+    }
+
+    others.push(other)
+  }
+
+  (girl, others)
 }
 
 fn is_unknown(heading: Str) -> Bool { heading is not "pupil" | "apart from" | "note" }

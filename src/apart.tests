@@ -64,3 +64,42 @@ test "a second note can't hide a name in the first" {
   expect mistakes("pupil,apart from,note,note\nAsha,Zuri,Neema,a quarrel")
     == ["1: more than one column is headed \"note\""]
 }
+
+// Each way to type "keep Asha from Neema and Zuri", however the columns are laid out.
+test "a request is read whole or refused, and a refusal names nobody" {
+  headings = each(
+    "pupil,apart from",
+    "pupil,apart from,note",
+    "pupil,apart from,",
+    "pupil,apart from,why",
+    "pupil,apart from,,note",
+    "note,pupil,apart from",
+    "pupil,note,apart from",
+    "apart from,pupil,note",
+  )
+  names = each(
+    "Neema;Zuri",
+    "Neema,Zuri",
+    "Neema,,Zuri",
+    "Neema Zuri",
+    "\"Neema,Zuri\"",
+    "Neema\nZuri",
+    "Neema;,Zuri",
+    "Neema, and Zuri",
+  )
+  row = headings
+    .replace("note", "")
+    .replace("why", "")
+    .replace("pupil", "Asha")
+    .replace("apart from", names)
+  text = "{headings}\n{row}".replace(",", each(",", ";", "\t"))
+  requests = read(text, three_girls()) catch e {
+    for mistake in e.all {
+      expect not ["asha", "neema", "zuri"].any(name => mistake.message.lower_ascii().contains(name))
+    }
+
+    return
+  }
+
+  expect requests.separates(0, 1) and requests.separates(0, 2)
+}

@@ -17,6 +17,8 @@ pub fn key(name: Str) -> Text { unicode.name_key(tidy(name)) }
 
 // Returns the position of each name, by its key.
 pub fn index(names: [Text]) -> Map<Text, Size> {
+  claim every found, at in result { at < names.size and key(names[at]) == found }
+
   var positions = Map<Text, Size>()
   for at, name in names { positions[key(name)] = at }
   positions
