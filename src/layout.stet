@@ -1,8 +1,10 @@
 // Who is in which room while a plan is being worked out. Beds are given out later, so a room only
 // has to have enough of each kind.
+part proofs/layout
+
 import ./apart { Requests }
-import ./hostel { Hostel }
-import ./space { Shortage, Tally }
+import ./hostel { Hostel, Pupil }
+import ./space { Kind, Shortage, Tally }
 
 // All that the rules can tell about an empty room.
 pub data Shape { beds: Int, low_beds: Int, is_ground: Bool }
@@ -14,8 +16,48 @@ pub type Layout {
   pub readonly room_of: List<Size?>,
   pub readonly members: List<List<Size>>,
   pub readonly low_needed: List<Int>,  // For each room, how many of its girls need a low bunk.
-  waiting: Tally = Tally {},
-  free: Tally = Tally {},
+  waiting: Tally,
+  free: Tally,
+}
+  claim @room_of.size == @hostel.pupils.size
+    and @members.size == @shapes.size
+    and @low_needed.size == @shapes.size
+
+  // The running counts are never out of date.
+  claim every room in 0..@shapes.size {
+    @members[room].size == count_girls(@hostel.pupils, @room_of, room, :any_bed)
+      and @low_needed[room] == count_girls(@hostel.pupils, @room_of, room, :low)
+  }
+  claim every kind: Kind {
+    @waiting.total(kind) == count_girls(@hostel.pupils, @room_of, none, kind)
+  }
+  claim every kind: Kind {
+    @free.total(kind) == count_free(@shapes, @members, @low_needed, kind, @shapes.size)
+  }
+
+// Counts the girls who need this kind of bed and are in `place`, which is none for those who wait.
+pub spec fn count_girls(pupils: [Pupil], room_of: [Size?], place: Size?, kind: Kind) -> Int {
+  opaque
+  range_list(0, min(pupils.size, room_of.size))
+    .count(girl => room_of[girl] == place and space.needs_kind(pupils[girl].needs, kind))
+}
+
+pub spec fn free_in(shape: Shape, girls: Int, low_needed: Int, kind: Kind) -> Int {
+  opaque
+  free = shape.beds - girls
+  space.beds_of_kind(free, min(free, shape.low_beds - low_needed), shape.is_ground, kind)
+}
+
+// Counts the free beds of this kind in the first `rooms` rooms.
+spec fn count_free(
+  shapes: [Shape],
+  members: [List<Size>],
+  low_needed: [Int],
+  kind: Kind,
+  rooms: Int,
+) -> Int {
+  range_list(0, min(min(rooms, shapes.size), min(members.size, low_needed.size)))
+    .sum(room => free_in(shapes[room], members[room].size, low_needed[room], kind))
 }
 
 // Returns a layout in which every room is empty.
@@ -26,22 +68,35 @@ pub fn Layout.new(hostel: Hostel, requests: Requests) -> Layout {
     _ = kept_from[other].push_unique(girl)
   }
 
-  var layout = Layout {
-    hostel,
-    shapes: hostel.rooms.map(room => Shape {
-      beds: room.beds.size,
-      low_beds: room.beds.count(bed => hostel.beds[bed].is_low),
-      is_ground: room.is_ground,
-    }),
-    kept_from,
-    room_of: List<Size?>.filled(hostel.pupils.size, none),
-    members: List.filled(hostel.rooms.size, List<Size>()),
-    low_needed: List.filled(hostel.rooms.size, 0),
+  shapes = hostel.rooms.map(room => Shape {
+    beds: room.beds.size,
+    low_beds: room.beds.count(bed => hostel.beds[bed].is_low),
+    is_ground: room.is_ground,
+  })
+
+  room_of = List<Size?>.filled(hostel.pupils.size, none)
+  members = List.filled(shapes.size, List<Size>())
+  low_needed = List.filled(shapes.size, 0)
+
+  var waiting = Tally {}, free = Tally {}
+  for girl, pupil in hostel.pupils {
+    invariant every kind: Kind {
+      waiting.total(kind)
+        == range_list(0, girl).count(each => space.needs_kind(hostel.pupils[each].needs, kind))
+    }
+
+    waiting.add_girls(1, pupil.needs)
   }
 
-  for pupil in hostel.pupils { layout.waiting.add_girls(1, pupil.needs) }
-  for room in 0..hostel.rooms.size { layout.count_free_beds(room, 1) }
-  layout
+  for room, shape in shapes {
+    invariant every kind: Kind {
+      free.total(kind) == count_free(shapes, members, low_needed, kind, room)
+    }
+
+    count_free_beds(edit free, shape, 0, 0, 1)
+  }
+
+  Layout { hostel, shapes, kept_from, room_of, members, low_needed, waiting, free }
 }
 
 pub fn Layout.free_beds(self, room: Size) -> Int { @shapes[room].beds - @members[room].size }
@@ -68,34 +123,53 @@ pub fn Layout.can_spare(edit self, girl: Size, room: Size) -> Bool {
 
 pub fn Layout.enter(edit self, girl: Size, room: Size) {
   require @room_of[girl] is none
+  claim @room_of == (old @room_of).with_item_at(girl, room)
 
+  proof one_girl_moves(@hostel.pupils, @room_of, girl, room)
   needs = @hostel.pupils[girl].needs
-  @count_free_beds(room, -1)
+  count_free_beds(edit @free, @shapes[room], @members[room].size, @low_needed[room], -1)
   @room_of[girl] = room
   @members[room].push(girl)
   if needs.low_bunk { @low_needed[room] += 1 }
   @waiting.add_girls(-1, needs)
-  @count_free_beds(room, 1)
+  count_free_beds(edit @free, @shapes[room], @members[room].size, @low_needed[room], 1)
+  prove every kind: Kind {
+    @free.total(kind) == count_free(@shapes, @members, @low_needed, kind, @shapes.size)
+  } by {
+    one_room_changes(@shapes, old @members, old @low_needed, @members, @low_needed, room, kind)
+  }
 }
 
 pub fn Layout.leave(edit self, girl: Size) {
+  claim @room_of == (old @room_of).with_item_at(girl, none)
+
   room = @room(girl)
+  proof one_girl_moves(@hostel.pupils, @room_of, girl, none)
   needs = @hostel.pupils[girl].needs
   at = @members[room].find(girl) else panic("a girl is among her room's members")
-  @count_free_beds(room, -1)
+  count_free_beds(edit @free, @shapes[room], @members[room].size, @low_needed[room], -1)
   @room_of[girl] = none
   _ = @members[room].swap_remove(at)
   if needs.low_bunk { @low_needed[room] -= 1 }
   @waiting.add_girls(1, needs)
-  @count_free_beds(room, 1)
+  count_free_beds(edit @free, @shapes[room], @members[room].size, @low_needed[room], 1)
+  prove every kind: Kind {
+    @free.total(kind) == count_free(@shapes, @members, @low_needed, kind, @shapes.size)
+  } by {
+    one_room_changes(@shapes, old @members, old @low_needed, @members, @low_needed, room, kind)
+  }
 }
 
 pub fn Layout.room(self, girl: Size) -> Size { @room_of[girl] else panic("she has a room") }
 
 // Adds a room's free beds to the total, or takes them off if `sign` is -1. A girl who doesn't need
 // a low bunk is taken to use a high one while there is one.
-fn Layout.count_free_beds(edit self, room: Size, sign: Int) {
-  free = @free_beds(room)
-  free_low = min(free, @shapes[room].low_beds - @low_needed[room])
-  @free.add_beds(sign * free, sign * free_low, @shapes[room].is_ground)
+fn count_free_beds(edit tally: Tally, shape: Shape, girls: Int, low_needed: Int, sign: Int) {
+  claim every kind: Kind {
+    tally.total(kind) == (old tally).total(kind) + sign * free_in(shape, girls, low_needed, kind)
+  }
+
+  free = shape.beds - girls
+  free_low = min(free, shape.low_beds - low_needed)
+  tally.add_beds(sign * free, sign * free_low, shape.is_ground)
 }
