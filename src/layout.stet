@@ -4,6 +4,8 @@ part proofs/layout
 
 import ./apart { Requests }
 import ./hostel { Hostel, Pupil }
+import ./plan
+import ./rooming { Rooming, Rules, can_finish }
 import ./space { Kind, Shortage, Tally }
 
 // All that the rules can tell about an empty room.
@@ -60,14 +62,20 @@ spec fn count_free(
     .sum(room => free_in(shapes[room], members[room].size, low_needed[room], kind))
 }
 
+pub spec fn Layout.rules(self) -> Rules {
+  Rules { pupils: @hostel.pupils, shapes: @shapes, kept_from: @kept_from }
+}
+
 // Returns a layout in which every room is empty.
 pub fn Layout.new(hostel: Hostel, requests: Requests) -> Layout {
-  var kept_from = List.filled(hostel.pupils.size, List<Size>())
-  for (girl, other) in requests.pairs {
-    _ = kept_from[girl].push_unique(other)
-    _ = kept_from[other].push_unique(girl)
+  claim every place in result.room_of { place is none }
+  claim every beds: List<Size> {
+    if plan.keeps_the_rules(hostel, requests, beds) { can_finish(result.rules(), result.room_of) }
+  } by {
+    a_plan_is_a_rooming(hostel, requests, beds, result.rules(), result.room_of)
   }
 
+  kept_from = kept_from_each(requests, hostel.pupils.size)
   shapes = hostel.rooms.map(room => Shape {
     beds: room.beds.size,
     low_beds: room.beds.count(bed => hostel.beds[bed].is_low),
@@ -99,6 +107,23 @@ pub fn Layout.new(hostel: Hostel, requests: Requests) -> Layout {
   Layout { hostel, shapes, kept_from, room_of, members, low_needed, waiting, free }
 }
 
+fn kept_from_each(requests: Requests, girls: Size) -> List<List<Size>> {
+  claim result.size == girls
+  claim every girl in 0..girls {
+    every other in result[girl] {
+      requests.pairs.has((girl, other)) or requests.pairs.has((other, girl))
+    }
+  }
+
+  var kept_from = List.filled(girls, List<Size>())
+  for (girl, other) in requests.pairs {
+    _ = kept_from[girl].push_unique(other)
+    _ = kept_from[other].push_unique(girl)
+  }
+
+  kept_from
+}
+
 pub fn Layout.free_beds(self, room: Size) -> Int { @shapes[room].beds - @members[room].size }
 
 pub fn Layout.can_enter(self, girl: Size, room: Size) -> Bool {
@@ -110,7 +135,12 @@ pub fn Layout.can_enter(self, girl: Size, room: Size) -> Bool {
 }
 
 // Says which kind of bed is short for the girls who have no room yet.
-pub fn Layout.shortage(self) -> Shortage? { space.shortage(@waiting, @free) }
+pub fn Layout.shortage(self) -> Shortage? {
+  claim if can_finish(@rules(), @room_of) { result is none }
+
+  proof no_kind_runs_out(self)
+  space.shortage(@waiting, @free)
+}
 
 // Whether she can enter, and still leave beds that suit all of the girls who have no room yet.
 pub fn Layout.can_spare(edit self, girl: Size, room: Size) -> Bool {

@@ -39,6 +39,11 @@ pub fn make_plan(
     result.hostel == hostel and plan.keeps_the_rules(hostel, requests, result.beds)
   }
 
+  // The matron is never told that the beds are too few when a plan exists.
+  claim if fails NoPlan.too_few_beds(_) {
+    every beds: List<Size> { not plan.keeps_the_rules(hostel, requests, beds) }
+  }
+
   var layout = Layout(hostel, requests)
   if layout.shortage() is some(shortage) { fail NoPlan.too_few_beds(shortage) }
   match separate.place(edit layout, separate.usual_patience) {
