@@ -127,6 +127,14 @@ fn kept_from_each(requests: Requests, girls: Size) -> List<List<Size>> {
 pub fn Layout.free_beds(self, room: Size) -> Int { @shapes[room].beds - @members[room].size }
 
 pub fn Layout.can_enter(self, girl: Size, room: Size) -> Bool {
+  claim if girl < @room_of.size
+      and @room_of[girl] is none
+      and can_finish(@rules(), @room_of.with_item_at(girl, room)) {
+    result
+  } by {
+    she_fits(self, girl, room)
+  }
+
   needs = @hostel.pupils[girl].needs
   @free_beds(room) > 0
     and (not needs.ground_floor or @shapes[room].is_ground)
@@ -144,6 +152,12 @@ pub fn Layout.shortage(self) -> Shortage? {
 
 // Whether she can enter, and still leave beds that suit all of the girls who have no room yet.
 pub fn Layout.can_spare(edit self, girl: Size, room: Size) -> Bool {
+  require @room_of[girl] is none
+  claim @room_of == old @room_of
+
+  // No room is ruled out that she could have in a plan.
+  claim if can_finish(@rules(), @room_of.with_item_at(girl, room)) { result }
+
   if not @can_enter(girl, room) { return false }
   @enter(girl, room)
   is_enough = @shortage() is none

@@ -39,8 +39,8 @@ pub fn make_plan(
     result.hostel == hostel and plan.keeps_the_rules(hostel, requests, result.beds)
   }
 
-  // The matron is never told that the beds are too few when a plan exists.
-  claim if fails NoPlan.too_few_beds(_) {
+  // The matron is never told that no plan exists when one does.
+  claim if fails and not fails NoPlan.gave_up {
     every beds: List<Size> { not plan.keeps_the_rules(hostel, requests, beds) }
   }
 

@@ -225,3 +225,45 @@ proof fn no_kind_runs_out(layout: Layout) {
       == bound_for(layout.hostel.pupils, layout.room_of, whole.room_of, kind, 0, layout.shapes.size)
   }
 }
+
+proof fn she_fits(layout: Layout, girl: Size, room: Size) {
+  require girl < layout.room_of.size, layout.room_of[girl] is none
+  require can_finish(layout.rules(), layout.room_of.with_item_at(girl, room))
+  claim has_room_for(layout, girl, room)
+
+  partial = layout.room_of.with_item_at(girl, room)
+  one_girl_moves(layout.hostel.pupils, layout.room_of, girl, room)
+  prove every whole: Rooming {
+    if rooming.keeps(layout.rules(), whole.room_of) and rooming.extends(whole.room_of, partial) {
+      has_room_for(layout, girl, room)
+    }
+  } by {
+    prove whole.room_of[girl] == room
+    here_or_coming(layout.hostel.pupils, partial, whole.room_of, :any_bed, room)
+    here_or_coming(layout.hostel.pupils, partial, whole.room_of, :low, room)
+  }
+}
+
+spec fn has_room_for(layout: Layout, girl: Size, room: Size) -> Bool {
+  room < layout.shapes.size
+    and girl < layout.kept_from.size
+    and girl < layout.room_of.size
+    and layout.members[room].size < layout.shapes[room].beds
+    and (not layout.hostel.pupils[girl].needs.ground_floor or layout.shapes[room].is_ground)
+    and (not layout.hostel.pupils[girl].needs.low_bunk
+      or layout.low_needed[room] < layout.shapes[room].low_beds)
+    and every other in layout.kept_from[girl] {
+      other < layout.room_of.size and layout.room_of[other] != room
+    }
+}
+
+pub proof fn nobody_is_in(layout: Layout, room: Size) {
+  require room < layout.shapes.size, layout.members[room].is_empty()
+  claim every place in layout.room_of { place != room }
+
+  count_range(
+    range_list(0, layout.room_of.size),
+    girl => layout.room_of[girl] == room
+      and space.needs_kind(layout.hostel.pupils[girl].needs, :any_bed),
+  )
+}
