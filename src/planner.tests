@@ -26,6 +26,43 @@ test "finds a plan whenever there is one" {
   expect made.beds.size == case.hostel.pupils.size and case.allows(made.beds)
 }
 
+// Puts a girl in every bed, and then gives them many needs and requests which that plan meets.
+fn full_hostel_with_a_plan(seed: Int) -> Case {
+  var rng = random.new(seed), rooms = "", pupils = List<Text>(), room_of = List<Int>()
+  for room in 0..4 + rng.below(8) {
+    is_ground = rng.chance(0.4)
+    for _ in 0..1 + rng.below(6) {
+      is_low = rng.chance(0.5)
+      letter = if is_low { "l" } else { "h" }
+      rooms.add(if is_ground { letter.upper_ascii() } else { letter })
+      low = if is_low and rng.chance(0.6) { "low" } else { "" }
+      ground = if is_ground and rng.chance(0.5) { "ground" } else { "" }
+      pupils.push("G{pupils.size},2,,,{low};{ground},,R{rng.below(4)}")
+      room_of.push(room)
+    }
+
+    rooms.add(" ")
+  }
+
+  var rows = List<Text>()
+  for _ in 0..rng.below(3 * pupils.size) {
+    (girl, other) = (rng.below(pupils.size), rng.below(pupils.size))
+    if room_of[girl] != room_of[other] { rows.push("G{girl},G{other}") }
+  }
+
+  rng.shuffle(edit pupils)
+  hostel = hostel_of(rooms, pupils)
+  Case { requests: requests_of(hostel, rows), hostel }
+}
+
+// The claims would let it give up, or panic, on every hostel.
+test "finds a plan for a full hostel with many needs and requests" {
+  case = full_hostel_with_a_plan(each(0..300))
+  made = make_plan(case.hostel, case.requests, 2, rounds: 10)
+  expect made.beds.size == case.hostel.pupils.size and case.allows(made.beds)
+}
+
+expect "{NoPlan.gave_up}".ends_with("though there may be one")
 expect rooms_for("", []) == []
 
 test "settled girls stay where they are" {
