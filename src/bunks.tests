@@ -1,3 +1,4 @@
+import ./model { tangled_case }
 import ./samples { hostel_of, requests_of }
 
 fn beds_in(room: Str, pupils: [Text]) -> List<Size> {
@@ -17,4 +18,27 @@ test "low bunks go to those who need them, and then to the youngest" {
 
 test "a settled girl gives up a low bunk only if it's needed" {
   expect beds_in("llh", ["A,3,,,,,R0,2", "B,3,,,,,R0,1", "C,3,,,low,,R0,3"]) == [1, 2, 0]
+}
+
+test "a girl who stays in her room only changes beds for a need, whoever shares it" {
+  case = tangled_case(each(0..200))
+  hostel = case.hostel
+  for plan in case.every_plan().first_items(20) {
+    var layout = Layout(hostel, case.requests)
+    for girl, bed in plan { layout.enter(girl, hostel.beds[bed].room) }
+    beds = give_out(layout)
+    expect case.allows(beds)
+    for girl, pupil in hostel.pupils {
+      expect hostel.beds[beds[girl]].room == layout.room(girl)
+      own = pupil.home_bed else continue
+      if hostel.beds[own].room != layout.room(girl) or beds[girl] == own { continue }
+      if hostel.beds[own].is_low {
+        expect not pupil.needs.low_bunk
+          and beds.find(own) is some(other)
+          and hostel.pupils[other].needs.low_bunk
+      } else {
+        expect pupil.needs.low_bunk
+      }
+    }
+  }
 }

@@ -65,6 +65,19 @@ test "finds a plan for a full hostel with many needs and requests" {
 expect "{NoPlan.gave_up}".ends_with("though there may be one")
 expect rooms_for("", []) == []
 
+fn usual_moves_for(settled: Size) -> Size {
+  pupils =
+    List.filled_by(settled + 20, girl => "G{girl},2,,,,,{if girl < settled { "R0" } else { "" }}")
+  usual_moves(hostel_of("l", pupils))
+}
+
+test usual_moves_for {
+  0   => 2
+  29  => 2
+  30  => 3
+  159 => 15
+}
+
 test "settled girls stay where they are" {
   expect rooms_for("lh lh", ["A,2", "B,2,,,,,R0", "C,2,,,,,R1", "D,2,,,,,R0"]) == [1, 0, 1, 0]
 }
