@@ -61,10 +61,6 @@ pub proof fn she_goes_somewhere(rules: Rules, partial: [Size?], girl: Size) {
         and room < rules.shapes.size
         and can_finish(rules, partial.with_item_at(girl, room))
     }
-  } by {
-    if whole.room_of[girl] is some(room) {
-      prove extends(whole.room_of, partial.with_item_at(girl, room))
-    }
   }
 }
 
@@ -128,6 +124,5 @@ pub proof fn empty_rooms_are_alike(rules: Rules, partial: [Size?], girl: Size, a
     }
   } by {
     exchanging_keeps_the_rules(rules, whole.room_of, a, b)
-    prove extends(exchanged(whole.room_of, a, b).room_of, partial.with_item_at(girl, b))
   }
 }

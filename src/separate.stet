@@ -30,8 +30,6 @@ pub fn place(edit layout: Layout, patience: Int) -> Outcome {
 
   var search = Search.new(layout), allowed = 16
   loop {
-    invariant layout.room_of == old layout.room_of
-
     // An early choice may be the bad one, so start again, now with the hardest girls first.
     outcome = search.attempt(edit layout, allowed)
     if outcome is not :gave_up or allowed * 2 > patience { return outcome }
@@ -92,9 +90,7 @@ fn Search.attempt(edit self, edit layout: Layout, allowed_dead_ends: Int) -> Out
       return :gave_up
     }
 
-    spec before = layout.room_of
     layout.enter(choice.girl, choice.untried.pop() else panic("a room is left to try"))
-    prove layout.room_of.with_item_at(choice.girl, none) == before
     choices.push(choice)
   }
 
@@ -130,7 +126,6 @@ fn Search.rooms_to_try(self, edit layout: Layout, girl: Size) -> List<Size> {
 
   var rooms = List<Size>()
   for room in 0..layout.shapes.size {
-    invariant layout.room_of == old layout.room_of
     invariant every tried: Size {
       if tried < room and can_finish(layout.rules(), layout.room_of.with_item_at(girl, tried)) {
         rooms.has(tried)
@@ -155,17 +150,13 @@ fn without_twins(layout: Layout, rooms: [Size]) -> List<Size> {
   }
 
   var empty_shapes = Set<Shape>(), distinct = List<Size>()
-  for at, room in rooms {
+  for room in rooms {
     invariant every shape in empty_shapes {
       any other in distinct {
         other < layout.shapes.size
           and layout.members[other].is_empty()
           and layout.shapes[other] == shape
       }
-    }
-
-    invariant every done in rooms[..at] {
-      distinct.has(done) or any other in distinct { are_twins(layout, done, other) }
     }
 
     if not layout.members[room].is_empty() or empty_shapes.add(layout.shapes[room]) {

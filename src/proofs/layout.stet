@@ -138,6 +138,7 @@ proof fn a_plan_is_a_rooming(
     beds_limit_girls(hostel, requests, beds, room)
   }
 
+  // So the plan's own rooms are a way to finish the empty layout.
   prove rooming.keeps(rules, whole.room_of) and rooming.extends(whole.room_of, nobody)
 }
 
@@ -170,14 +171,12 @@ proof fn they_fit_the_room(rules: Rules, partial: [Size?], whole: [Size?], kind:
   )
 
   here_or_coming(rules.pupils, partial, whole, :any_bed, room)
-  here_or_coming(rules.pupils, partial, whole, :low, room)
+  here_or_coming(rules.pupils, partial, whole, :low, room)  // Low bunks are limited as beds are.
   spec all = bound_for(rules.pupils, partial, whole, :any_bed, room, room + 1)
   spec low = bound_for(rules.pupils, partial, whole, :low, room, room + 1)
   prove 0 <= low <= all
   prove bound_for(rules.pupils, partial, whole, kind, room, room + 1)
-      <= space.beds_of_kind(all, low, rules.shapes[room].is_ground, kind) by {
-    cases kind
-  }
+    <= space.beds_of_kind(all, low, rules.shapes[room].is_ground, kind)
 }
 
 proof fn here_or_coming(pupils: [Pupil], partial: [Size?], whole: [Size?], kind: Kind, room: Size) {
@@ -221,8 +220,6 @@ proof fn no_kind_runs_out(layout: Layout) {
     }
   } by {
     they_fit_the_rooms(layout, whole.room_of, kind, layout.shapes.size)
-    prove count_girls(layout.hostel.pupils, layout.room_of, none, kind)
-      == bound_for(layout.hostel.pupils, layout.room_of, whole.room_of, kind, 0, layout.shapes.size)
   }
 }
 
@@ -238,7 +235,6 @@ proof fn she_fits(layout: Layout, girl: Size, room: Size) {
       has_room_for(layout, girl, room)
     }
   } by {
-    prove whole.room_of[girl] == room
     here_or_coming(layout.hostel.pupils, partial, whole.room_of, :any_bed, room)
     here_or_coming(layout.hostel.pupils, partial, whole.room_of, :low, room)
   }

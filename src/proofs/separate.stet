@@ -46,7 +46,7 @@ proof fn twins_can_be_skipped(layout: Layout, girl: Size, rooms: [Size], kept: [
     }
   } by {
     nobody_is_in(layout, room)
-    nobody_is_in(layout, other)
+    nobody_is_in(layout, other)  // The exchange needs both rooms to be empty.
     rooming.empty_rooms_are_alike(layout.rules(), layout.room_of, girl, room, other)
   }
 }
