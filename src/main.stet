@@ -89,7 +89,8 @@ fn run(options: Options) {
   // The lists are of a plan that keeps the rules for the hostel and the requests that were read.
   claim before posted.bed_lists(shown) {
     last pupils_sheet.read(_, _) returned hostel
-      and last apart.read(_, _) returned requests
+      and last apart.read(_, named) returned requests
+      and named == hostel
       and shown.hostel == hostel
       and plans.keeps_the_rules(hostel, requests, shown.beds)
   }

@@ -90,5 +90,8 @@ fn has_broken_request(hostel: Hostel, requests: Requests, beds: [Size]) -> Bool 
 pub fn Plan.room_of(self, girl: Size) -> Size {
   require girl < @beds.size
 
+  // The findings and their claims both rely on this, so it's tied to the room that lists her bed.
+  claim result < @hostel.rooms.size and @hostel.rooms[result].beds.has(@beds[girl])
+
   @hostel.beds[@beds[girl]].room
 }
