@@ -12,6 +12,8 @@ SPEC.md leaves these open. Each has the answer that the program takes for now.
 - **How far apart is "apart"?** In different rooms, which may be next door to each other.
 - **How few moves are "few"?** One in ten of the settled girls, or two if that's more. The matron can
   choose another number. A need, a request or a senior for a newcomer can take it higher.
+- **May a request's note name another girl?** No, since that can't be told from a request that was
+  typed with a comma. Refusing a harmless note is safer than losing a request.
 
 ## Rules that must always hold
 1. Every pupil has exactly one bed, and nobody shares one.
@@ -38,9 +40,9 @@ SPEC.md leaves these open. Each has the answer that the program takes for now.
   the run, even in a wish for a girl who has left.
 - The beds' and pupils' sheets may have other columns. The confidential sheet may only add `note`,
   so that a request in a stray column can't be missed.
-- A note that seems to name a pupil who isn't in its row's request is a mistake, since a comma in
-  place of a `;` puts a name there. It seems to if it has every word of her name, or if half of its
-  words, or of those between two `;`, are from her name.
-- If a column of the matron's own follows `needs`, a second need in it is a mistake, for that reason.
+- A note is taken to name a girl if it has every word of her name, or if at least half of its words
+  are from her name. Each part between `;` is looked at by itself. There may be only one `note` column.
+- If a column of the matron's own follows `needs`, a second need in it is a mistake, since a comma in
+  place of a `;` puts it there.
 - A message about the confidential sheet gives the row, and never a name.
 - `--post` and `--save` refuse to write over an input, or over each other.
