@@ -133,6 +133,17 @@ test "no newcomer lacks a senior needlessly, and nobody is moved beyond the allo
   expect harm(case, make_plan(case.hostel, case.requests, moves).beds, moves) == least
 }
 
+// The search once missed a senior for the first of these. For the rest it still misses the best
+// plan.
+test "where the search is weakest, it only loses what matters less than seniors and the allowance" {
+  (seed, is_tangled) =
+    each((22660, false), (6647, true), (6911, true), (11768, false), (20708, false))
+  case = if is_tangled { tangled_case(seed) } else { small_case(seed) }
+  moves = seed % 3
+  least = case.every_plan().map(beds => harm(case, beds, moves)).min()
+  expect least == harm(case, make_plan(case.hostel, case.requests, moves).beds, moves)
+}
+
 test "settled friends are brought together only within the allowance of moves" {
   pupils: List<Text> = ["A,2,,,,C,R0", "B,2,,,,,R0", "C,2,,,,A,R1", "D,2,,,,,R1"]
   expect rooms_for("lh lh", pupils, moves: 1) == [0, 0, 1, 1]
