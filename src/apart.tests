@@ -55,6 +55,11 @@ test "a name that slips into the note is refused, and not lost" {
   ]
 }
 
+test "a first name in the note is refused, even among other words" {
+  note = each("and also Asha", "Asha and Mwajuma", "\"Asha, Mwajuma, Zuri\"", "and Asha Jumma")
+  expect mistakes_with_full_names("pupil,apart from,note\nImani Ngowi,Pendo Shayo,{note}").size == 1
+}
+
 test "a note may mention the girls in its own request, or use a word that's also a name" {
   note = each("Pendo Shayo", "Imani is afraid of Pendo Shayo", "her guardian said so", "?")
   expect mistakes_with_full_names("pupil,apart from,note\nImani Ngowi,Pendo Shayo,{note}") == []
