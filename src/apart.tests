@@ -108,3 +108,23 @@ test "a request is read whole or refused, and a refusal names nobody" {
 
   expect requests.separates(0, 1) and requests.separates(0, 2)
 }
+
+// A word of the note is all that's left of a request that slipped, so one word has to be enough.
+test "however a third girl is named in a note, the sheet is refused" {
+  name = each(
+    "Asha Juma",
+    "Asha",
+    "asha",
+    "Juma",
+    "JUMA",
+    "Asha J.",
+    "Asha Jumma",
+    "Ahsa Juma",
+    "Miss Said",
+    "Asha/Mwajuma",
+  )
+  before = each("", "and ", "and also from ", "Pendo Shayo and ", "na pia ")
+  after = each("", " too", "'s room", " (form 4)", " since they quarreled last term")
+  text = "pupil,apart from,note\nImani Ngowi,Pendo Shayo,{before}{name}{after}"
+  expect mistakes_with_full_names(text).size == 1
+}
