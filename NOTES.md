@@ -40,8 +40,10 @@ SPEC.md leaves these open. Each has the answer that the program takes for now.
   the run, even in a wish for a girl who has left.
 - The beds' and pupils' sheets may have other columns. The confidential sheet may only add `note`,
   so that a request in a stray column can't be missed.
-- A note is taken to name a girl if it has every word of her name, or if at least half of its words
-  are from her name. Each part between `;` is looked at by itself. There may be only one `note` column.
+- A note is taken to name a girl if it has her first name, or another of her names with a capital,
+  unless a girl in the request has that name too. It also names her if it has every word of her name,
+  or if at least half of its words are from her name. Each part between `;` is looked at by itself.
+  There may be only one `note` column.
 - If a column of the matron's own follows `needs`, a second need in it is a mistake, since a comma in
   place of a `;` puts it there.
 - A message about the confidential sheet gives the row, and never a name.

@@ -109,10 +109,23 @@ fn is_unknown(heading: Str) -> Bool { heading is not "pupil" | "apart from" | "n
 // A comma in place of a ; pushes a name into the next column. So a note may only mention the girls
 // who are `named` in its row's request.
 fn check_note(row: Row, named: [Size], name_words: [List<Text>]) {
+  expected = named.flat_map(girl => name_words[girl])
   for item in row.items("note") {
     words = words_in(item)
+    capitalized = unicode.words(item)
+      .filter(word => unicode.lower(word) != word)
+      .flat_map(word => words_in(word))
     for girl, name in name_words {
-      if might_name(words, name) and not named.has(girl) {
+      if named.has(girl) { continue }
+
+      // A surname in small letters doesn't count, since some, such as Said, are ordinary words too.
+      has_part_of_name = name.any(
+        word => word.size > 1
+          and not expected.has(word)
+          and (capitalized.has(word) or (word == name[0] and words.has(word)))
+      )
+
+      if has_part_of_name or spells_out(words, name) {
         fail BadRow {
           message: "the note seems to name another pupil: put her under \"apart from\", after a ;, or reword it",
         }
@@ -121,9 +134,9 @@ fn check_note(row: Row, named: [Size], name_words: [List<Text>]) {
   }
 }
 
-// A name may be cut short or partly mistyped. But one word of it in a sentence isn't enough, since
-// names such as Said and Grace are ordinary words too.
-fn might_name(words: [Text], name: [Text]) -> Bool {
+// Whether the words have all of her name, or little else. That counts even if they're in small
+// letters, or she shares them with the girls in the request.
+fn spells_out(words: [Text], name: [Text]) -> Bool {
   in_common = words.count(word => name.has(word))
   in_common > 0 and (name.all(word => words.has(word)) or 2 * in_common >= words.size)
 }

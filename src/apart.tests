@@ -65,6 +65,12 @@ test "a note may mention the girls in its own request, or use a word that's also
   expect mistakes_with_full_names("pupil,apart from,note\nImani Ngowi,Pendo Shayo,{note}") == []
 }
 
+test "an initial, or a name that she shares with a girl in the request, doesn't name a third girl" {
+  hostel = hostel_of("lll", ["Imani Ngowi,1", "Pendo Shayo,2", "Pendo A. Ngowi,3"])
+  note = each("A long quarrel", "she says that Pendo hit her", "asked for by Mr Ngowi")
+  expect read("pupil,apart from,note\nImani Ngowi,Pendo Shayo,{note}", hostel).pairs.size == 1
+}
+
 test "a second note can't hide a name in the first" {
   expect mistakes("pupil,apart from,note,note\nAsha,Zuri,Neema,a quarrel")
     == ["1: more than one column is headed \"note\""]
