@@ -62,6 +62,16 @@ test "a need that slips into a column of the matron's own is refused, and not lo
   expect needs_before_a_remark(",ground") == Needs {}
 }
 
+test "a comma in her wishes can't push her needs into a column that isn't read" {
+  text = "name,year,role,study,room,bed,wishes,phone,needs,remark\nA,2,,,,,B,C,,low,\nB,2\nC,2"
+  expect read(text, Building()) fails sheet.Mistakes { .. }
+}
+
+test "a need that has slipped isn't hidden by a later column with the same heading" {
+  text = "name,year,role,study,wishes,room,bed,needs,remark,remark\nA,2,,,,,,low,ground,a bad knee"
+  expect read(text, Building()) fails sheet.Mistakes { .. }
+}
+
 test "a name has to mean exactly one other girl" {
   expect mistakes(["A,1,,,,Z", "B,1,,,,B", "C,1,,,,A;a", "a,2"]) == [
     "2: she wishes for \"Z\", but no pupil has that name",
