@@ -1,3 +1,4 @@
+import random
 import ./beds_sheet
 import ./plan as plans
 import ./samples { requests_of }
@@ -102,4 +103,31 @@ test "a plan is written into the sheet, and the rest is left as it was" {
   expect saved
     == "\u{feff}Name;year;role;study;needs;wishes;room;bed;note\r\nAsha;2;;;;;\"'=A\";\"'01\"\r\n\r\nZuri ;3;;;;;\"B;C\";2;hi\r\n"
   expect read(saved, building).pupils.map(pupil => pupil.home_bed) == [0, 1]
+}
+
+test "whatever the columns, a comma in place of a ; is refused, and loses nothing" {
+  var rng = random.new(each(0..300))
+  var columns: List<(Text, Text)> = [
+    ("year", "2"),
+    ("role", ""),
+    ("study", "5:00-6:00;19:00-21:00"),
+    ("needs", "low;ground"),
+    ("wishes", "B;C"),
+    ("room", ""),
+    ("bed", ""),
+  ]
+  for _ in 0..rng.below(4) {
+    columns.push(("remark", if rng.chance(0.5) { "ok" } else { "" }))
+  }
+
+  rng.shuffle(edit columns)
+
+  titles = columns.map(column => column.0).join(",")
+  friend = columns.map(column => if column.0 == "year" { column.1 } else { "" }).join(",")
+  row = columns.map(column => column.1).join(",")
+  text = "name,{titles}\nA,{row}\nB,{friend}\nC,{friend}"
+  expect read(text, Building()).pupils[0].wishes == [1, 2]
+
+  list = each("5:00-6:00;", "low;", "B;")
+  expect read(text.replace(list, list.replace(";", ",")), Building()) fails sheet.Mistakes { .. }
 }
