@@ -46,5 +46,7 @@ SPEC.md leaves these open. Each has the answer that the program takes for now.
   There may be only one `note` column.
 - If a column of the matron's own follows `needs`, a second need in it is a mistake, since a comma in
   place of a `;` puts it there.
+- A row with more cells than there are headings is a mistake, even if the extra ones are blank, when
+  it has something under `note` or in a column of the matron's own.
 - A message about the confidential sheet gives the row, and never a name.
 - `--post` and `--save` refuse to write over an input, or over each other.

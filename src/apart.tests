@@ -71,6 +71,10 @@ test "an initial, or a name that she shares with a girl in the request, doesn't 
   expect read("pupil,apart from,note\nImani Ngowi,Pendo Shayo,{note}", hostel).pairs.size == 1
 }
 
+test "a misspelled name that slips into the note is refused, if the row has a cell too many" {
+  expect mistakes("pupil,apart from,note\nAsha,Zuri,Nemea,").size == 1
+}
+
 test "a second note can't hide a name in the first" {
   expect mistakes("pupil,apart from,note,note\nAsha,Zuri,Neema,a quarrel")
     == ["1: more than one column is headed \"note\""]

@@ -105,8 +105,8 @@ fn needs_in(row: Row, next_heading: Text?) -> Needs {
   if not needs.is_empty()
       and next_heading is some(next)
       and not headings.has(next)
-      and need_called(sheet.key(row.cell(next))) is some(stray)
-      and not needs.has(stray) {
+      and row.items(next)
+        .any(item => need_called(sheet.key(item)) is some(stray) and not needs.has(stray)) {
     fail BadRow {
       message: "the cell after \"needs\" looks like a need: write low;ground in one cell",
     }

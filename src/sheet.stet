@@ -31,7 +31,7 @@ pub fn mistake_in(row: Int, message: Str) -> Mistakes {
 }
 
 // The sheet has to have all of the `required` headings, so that a misspelled one can't hide a
-// column. Neither those nor the `optional` ones may be repeated, or one cell would hide another.
+// column. Neither those nor the `optional` ones may be repeated.
 pub fn read(bytes: [u8], required: [Str], optional: [Str] = []) -> Sheet {
   text = bytes.utf8() else fail mistake_in(1, "the file isn't UTF-8 text: save it as \"CSV UTF-8\"")
   lines = filled_lines(text) catch e { fail mistake_in(e.line, e.kind.message().text()) }
@@ -54,7 +54,7 @@ pub fn read(bytes: [u8], required: [Str], optional: [Str] = []) -> Sheet {
   }
 
   Sheet {
-    rows: lines[1..].map(((number, cells)) => row_under(headings, number, cells)),
+    rows: lines[1..].map(((number, cells)) => row_under(headings, required, number, cells)),
     headings,
     text,
   }
@@ -75,18 +75,24 @@ fn filled_lines(text: Str) -> List<(Size, List<Text>)> {
   lines
 }
 
-fn row_under(headings: [Text], number: Size, cells: [Text]) -> Row {
+fn row_under(headings: [Text], required: [Str], number: Size, cells: [Text]) -> Row {
+  advice = "put ; between the items of a list, not a comma"
   var row = Row { number, cells: Map() }
   for at, cell in cells {
     if cell.is_empty() { continue }
     if at >= headings.size or headings[at].is_empty() {
-      fail mistake_in(
-        number,
-        "a cell has no heading: put ; between the items of a list, not a comma",
-      )
+      fail mistake_in(number, "a cell has no heading: {advice}")
     }
 
-    row.cells[headings[at]] = cell
+    // A stray comma pushes the later cells along. In a required column they then make no sense, but
+    // in any other they'd be lost, and the only sign is a blank cell too many.
+    if cells.size > headings.size and not required.any(name => name == headings[at]) {
+      fail mistake_in(number, "the row has more cells than there are headings: {advice}")
+    }
+
+    // Columns that share a heading are read as one list, so that neither hides the other.
+    edit text = row.cells.get_or_insert(headings[at], "")
+    text.add(if text.is_empty() { cell } else { ";{cell}" })
   }
 
   row

@@ -14,6 +14,7 @@ test "reads what spreadsheets write" {
     "\u{feff}Name , WISHES\r\n  Asha   Juma , Neema ; Rehema ;\r\n,\r\n",
     "name;wishes\nAsha Juma;\"Neema;Rehema\"",
     "wishes,phone,name,\nNeema;Rehema,0700,Asha Juma,\n",
+    "name,wishes,phone\nAsha Juma,Neema;Rehema,,,\n",
   )
   expect names_and_wishes(text) == ["2 Asha Juma: Neema+Rehema"]
 }
@@ -27,6 +28,8 @@ test "refuses a sheet that could be misread" {
   expect refusal("name,wishes,Wishes\n") == "1: more than one column is headed \"wishes\""
   expect refusal(each("name,wishes\nAsha,Neema,Rehema", "name,wishes,\nAsha,Neema,Rehema"))
     == "2: a cell has no heading: put ; between the items of a list, not a comma"
+  expect refusal("name,wishes,phone\nAsha,Neema,Rehema,")
+    == "2: the row has more cells than there are headings: put ; between the items of a list, not a comma"
   expect refusal([0xff, 0xfe]) == "1: the file isn't UTF-8 text: save it as \"CSV UTF-8\""
   expect refusal("name,wishes\n\"Asha,Neema\n").starts_with("2: ")
 }
