@@ -151,6 +151,24 @@ test "settled friends are brought together only within the allowance of moves" {
   expect rooms[0] == rooms[2]
 }
 
+test "a girl with 25 friends in the dormitory isn't moved there when no moves are allowed" {
+  friends = List.filled_by(25, girl => "G{girl}")
+  pupils = ["A,2,,,,{friends.join(";")},R1"] + friends.map(friend => "{friend},2,,,,A,R0")
+  expect rooms_for("{"l".repeat(26)} l", pupils, moves: 0)[0] == 1
+}
+
+// The senior and all of the newcomers only fit in R0, where as many girls are settled.
+fn dormitories_to_exchange(newcomers: Size) -> List<Size> {
+  pupils = ["Senior,4,senior"]
+    + List.filled_by(newcomers, girl => "New{girl},1,new")
+    + List.filled_by(newcomers, girl => "Old{girl},2,,,,,R0")
+  rooms_for("{"l".repeat(newcomers + 1)} {"l".repeat(newcomers)}", pupils, moves: 0)
+}
+
+test "the last newcomer gets a senior, even if a dormitory of 24 has to move" {
+  expect dormitories_to_exchange(24)[..25].all(room => room == 0)
+}
+
 test "a settled senior moves to the newcomers, even if no moves are allowed" {
   pupils: List<Text> = ["A,4,senior,,,B,R0", "B,4,senior,,,A,R0", "C,1,new", "D,1,new"]
   rooms = rooms_for("lh lh", pupils, moves: 0)
