@@ -169,6 +169,29 @@ test "the last newcomer gets a senior, even if a dormitory of 24 has to move" {
   expect dormitories_to_exchange(24)[..25].all(room => room == 0)
 }
 
+test "however many girls have to move, seniors come first" {
+  newcomers = each(2, 5, 10, 20, 30, 40)
+  expect dormitories_to_exchange(newcomers)[..=newcomers].all(room => room == 0)
+}
+
+// Everyone is settled in one of two dormitories. A few favorites wish for all of the girls in the
+// other one, who wish for them too.
+test "however many wishes it would meet, nobody is moved beyond the allowance" {
+  size = each(4, 10, 20, 40)
+  favorites = each(1, 2, 5)
+  allowed = each(0, 1, 3)
+  pupils = List.filled_by(2 * size, girl => {
+    friends = List
+      .filled_by(if girl < favorites { 2 * size } else { favorites }, other => other)
+      .filter(other => other % 2 != girl % 2)
+    "G{girl},2,,,,{friends.map(friend => "G{friend}").join(";")},R{girl % 2}"
+  })
+
+  hostel = hostel_of("{"l".repeat(size + 2)} ".repeat(2), pupils)
+  case = Case { requests: requests_of(hostel, []), hostel }
+  expect case.moves(make_plan(case.hostel, case.requests, allowed, rounds: 50).beds) <= allowed
+}
+
 test "a settled senior moves to the newcomers, even if no moves are allowed" {
   pupils: List<Text> = ["A,4,senior,,,B,R0", "B,4,senior,,,A,R0", "C,1,new", "D,1,new"]
   rooms = rooms_for("lh lh", pupils, moves: 0)
