@@ -12,6 +12,9 @@ SPEC.md leaves these open. Each has the answer that the program takes for now.
 - **How far apart is "apart"?** In different rooms, which may be next door to each other.
 - **How few moves are "few"?** One in ten of the settled girls, or two if that's more. The matron can
   choose another number. A need, a request or a senior for a newcomer can take it higher.
+- **How many moves is a senior worth?** Any number, even with `--moves 0`. Two whole dormitories may
+  be exchanged so that one more newcomer has a senior. The other way would be to leave her without,
+  and say so in the report.
 - **May a request's note name another girl?** No, since that can't be told from a request that was
   typed with a comma. Refusing a harmless note is safer than losing a request.
 
@@ -26,7 +29,8 @@ SPEC.md leaves these open. Each has the answer that the program takes for now.
 
 ## Other rules
 - After needs and requests, the order is: a senior for as many newcomers as possible, then no more
-  moves than are allowed, and then wishes, study hours and years. src/points.stet has the weights.
+  moves than are allowed, and then wishes, study hours and years. No amount of a later one makes
+  up for an earlier. src/points.stet has the weights of the last three.
 - So when seniors are scarce, settled girls may be moved to gather the newcomers around them.
 - A move that a need, a request or a senior calls for uses up the allowance too. A change of bed
   within a room doesn't.

@@ -1,7 +1,7 @@
 // A layout and its cost. The cost is kept up to date as girls come and go, so that trying a change
 // takes about as long in a large hostel as in a small one.
 import ./layout { Layout }
-import ./points
+import ./points { Cost, Flaws }
 
 // Joins a girl to another if either wished for the other. Someone who isn't on a girl's list ranks
 // just past its end.
@@ -10,12 +10,14 @@ pub data Link { other: Size, worth: Int, is_mutual: Bool, rank: Size, their_rank
 pub type Draft {
   pub readonly layout: Layout,
   pub readonly links: List<List<Link>>,
-  pub readonly allowed_moves: Size,
-  pub readonly moves: Int = 0,
+  allowed_moves: Size,
+  moves: Int = 0,
   best_rank: List<Size>,  // For each girl, the rank of the roommate whom she likes best.
   friction: List<Int>,    // For each room, the total between each two of its girls.
   room_cost: List<Int>,
-  running_cost: Int = 0,  // All but the cost of the moves.
+  running_cost: Int = 0,      // All of the points but those for the moves.
+  without_senior: List<Int>,  // For each room, how many of its newcomers have no senior.
+  total_without_senior: Int = 0,
 }
 
 pub fn Draft.new(take layout: Layout, allowed_moves: Size) -> Draft {
@@ -30,6 +32,7 @@ pub fn Draft.new(take layout: Layout, allowed_moves: Size) -> Draft {
     best_rank: layout.hostel.pupils.map(pupil => pupil.wishes.size),
     friction: List.filled(layout.shapes.size, 0),
     room_cost: List.filled(layout.shapes.size, 0),
+    without_senior: List.filled(layout.shapes.size, 0),
     layout,
   }
 
@@ -75,10 +78,14 @@ fn links_in(layout: Layout) -> List<List<Link>> {
   links
 }
 
-pub fn Draft.cost(self) -> Int {
-  @running_cost
-    + @moves * points.room_change
-    + max(0, @moves - @allowed_moves) * points.move_beyond_allowance
+pub fn Draft.cost(self) -> Cost {
+  Cost {
+    flaws: Flaws {
+      without_senior: @total_without_senior,
+      extra_moves: max(0, @moves - @allowed_moves),
+    },
+    points: @running_cost + @moves * points.room_change,
+  }
 }
 
 pub fn Draft.enter(edit self, girl: Size, room: Size) {
@@ -112,6 +119,10 @@ fn Draft.account_for(edit self, girl: Size, room: Size, sign: Int) {
   cost = @cost_of_room(room)
   @running_cost += cost - @room_cost[room]
   @room_cost[room] = cost
+
+  without_senior = @count_without_senior(room)
+  @total_without_senior += without_senior - @without_senior[room]
+  @without_senior[room] = without_senior
 }
 
 fn Draft.update_best_rank(edit self, girl: Size) {
@@ -153,14 +164,12 @@ fn Draft.cost_of_room(self, room: Size) -> Int {
 
   // Each girl pays her average friction, or in a large dormitory it would outweigh her wishes.
   2 * @friction[room] / max(1, shape.beds - 1)
-    + @without_senior(room) * points.newcomer_without_senior
     + max(0, 2 * newcomers - members.size) * points.newcomer_outnumbering_older_girls
     + max(0, low_wanted - shape.low_beds) * points.low_bunk_given_up
     + if members.size == 1 and shape.beds > 1 { points.alone_in_shared_room } else { 0 }
 }
 
-// Counts the room's newcomers who have no senior.
-pub fn Draft.without_senior(self, room: Size) -> Int {
+fn Draft.count_without_senior(self, room: Size) -> Int {
   pupils = @layout.hostel.pupils
   members = @layout.members[room]
   var senior_year = 0

@@ -3,7 +3,7 @@
 import random
 import ./apart { Requests }
 import ./hostel { Hostel }
-import ./points
+import ./points { Cost, Flaws }
 import ./samples { hostel_of, requests_of }
 
 pub data Case { hostel: Hostel, requests: Requests }
@@ -124,13 +124,11 @@ pub fn Case.without_senior(self, beds: [Size]) -> Int {
   count
 }
 
-// Adds up a plan's points from nothing.
-pub fn Case.cost(self, beds: [Size], allowed_moves: Int) -> Int {
+// Adds up a plan's cost from nothing.
+pub fn Case.cost(self, beds: [Size], allowed_moves: Int) -> Cost {
   rooms = @rooms(beds)
   pupils = @hostel.pupils
-  var cost = @without_senior(beds) * points.newcomer_without_senior
-    + @moves(beds) * points.room_change
-    + max(0, @moves(beds) - allowed_moves) * points.move_beyond_allowance
+  var cost = @moves(beds) * points.room_change
 
   // For each girl, the wishes that she ranks above all of her roommates.
   var missed = List<List<Size>>()
@@ -166,5 +164,6 @@ pub fn Case.cost(self, beds: [Size], allowed_moves: Int) -> Int {
     if inside.size == 1 and room.beds.size > 1 { cost += points.alone_in_shared_room }
   }
 
-  cost
+  extra_moves = max(0, @moves(beds) - allowed_moves)
+  Cost { flaws: Flaws { without_senior: @without_senior(beds), extra_moves }, points: cost }
 }

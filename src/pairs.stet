@@ -1,6 +1,6 @@
 // Forms compatible pairs from the girls who have no room yet, and combines them into rooms.
 import ./draft { Draft }
-import ./points
+import ./points { Cost }
 
 // Returns groups of one or two. The strongest mutual wishes are paired first, and then girls of the
 // same year who keep the same hours.
@@ -71,7 +71,7 @@ pub fn combine_into_rooms(edit draft: Draft) {
 
 // Puts them in the room where they cost least. Returns false if no room can take them together.
 fn place(edit draft: Draft, group: [Size]) -> Bool {
-  var best: (Int, Size)? = none
+  var best: (Cost, Size)? = none
   for room in 0..draft.layout.shapes.size {
     cost = cost_in(edit draft, group, room) else continue
     if best is not some((lowest, _)) or cost < lowest { best = (cost, room) }
@@ -82,7 +82,7 @@ fn place(edit draft: Draft, group: [Size]) -> Bool {
   true
 }
 
-fn cost_in(edit draft: Draft, group: [Size], room: Size) -> Int? {
+fn cost_in(edit draft: Draft, group: [Size], room: Size) -> Cost? {
   var entered = 0
   while entered < group.size and draft.layout.can_enter(group[entered], room) {
     draft.enter(group[entered], room)

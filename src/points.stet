@@ -1,10 +1,14 @@
-// What makes one plan better than another, in points. The planner looks for the plan that costs
-// least. Needs and requests have no price, since they're never traded.
+// What makes one plan better than another. The planner looks for the plan that costs least. Needs
+// and requests have no price, since they're never traded.
 import ./hostel { Pupil }
 
-// These two are far above the rest, so that no wish is met at their expense.
-pub const newcomer_without_senior = 100_000
-pub const move_beyond_allowance = 5000
+// These are compared a field at a time. So no number of points makes up for a move beyond the
+// allowance, and no number of those for a newcomer without a senior.
+pub data Flaws { without_senior: Int = 0, extra_moves: Int = 0 }
+pub data Cost { flaws: Flaws, points: Int }
+
+pub Flaws is Ordered
+pub Cost is Ordered
 
 pub const pair_rather_together = 150
 pub const room_change = 80

@@ -2,6 +2,7 @@
 import random { Rng }
 import ./draft { Draft }
 import ./layout { Layout }
+import ./points { Cost }
 
 // A longer chain would take long to try, and would seldom pay.
 const longest_chain = 8
@@ -20,10 +21,9 @@ pub fn propose(draft: Draft, edit rng: Rng) -> List<Move> {
   }
 }
 
-// Makes the moves and returns true, if they keep the rules and add no more than `tolerance` to the
-// cost. Otherwise it leaves everyone where she was.
-pub fn attempt(edit draft: Draft, moves: [Move], tolerance: Int) -> Bool {
-  limit = draft.cost() + tolerance
+// Makes the moves and returns true, if they keep the rules and the new cost will do. Otherwise it
+// leaves everyone where she was.
+pub fn attempt(edit draft: Draft, moves: [Move], will_do: fn(Cost) -> Bool) -> Bool {
   for move in moves { draft.leave(move.girl) }
   var entered = 0
   while entered < moves.size and draft.layout.can_enter(moves[entered].girl, moves[entered].to) {
@@ -31,7 +31,7 @@ pub fn attempt(edit draft: Draft, moves: [Move], tolerance: Int) -> Bool {
     entered += 1
   }
 
-  if entered == moves.size and draft.cost() <= limit { return true }
+  if entered == moves.size and will_do(draft.cost()) { return true }
   for move in moves[..entered] { draft.leave(move.girl) }
   for move in moves { draft.enter(move.girl, move.from) }
   false
