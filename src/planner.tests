@@ -247,6 +247,21 @@ test "just enough seniors are made to go around, with no needless move" {
   }
 }
 
+// The ten newcomers just fit in R1 and R2, where the two seniors are settled.
+test "nobody is moved when the newcomers can all go to the seniors" {
+  wishes = [15, 18, 11, 5, 22, 6, 9, 20, 7, 7, 7, 12, 8, 5, 1, 23, 3, 16, 21, 2, 15, 5, 6, 4]
+  pupils = List.filled_by(24, girl => match girl {
+    0..=5 | 10 | 11 => "G{girl},4,,,,G{wishes[girl]},R0"
+    6..=9 => "G{girl},4,,,,G{wishes[girl]}"
+    12 => "G{girl},4,senior,,,G{wishes[girl]},R1"
+    16 => "G{girl},4,senior,,,G{wishes[girl]},R2"
+    else => "G{girl},1,new,,,G{wishes[girl]}"
+  })
+
+  rooms = rooms_for("llllllllllll llll llllllll", pupils, moves: 0)
+  expect rooms[..12].all(room => room == 0) and rooms[12] == 1 and rooms[16] == 2
+}
+
 type Damaged = beds | pupils | apart
 
 // Changes one byte of a sheet, or cuts the sheet off there.
