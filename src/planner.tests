@@ -262,6 +262,43 @@ test "nobody is moved when the newcomers can all go to the seniors" {
   expect rooms[..12].all(room => room == 0) and rooms[12] == 1 and rooms[16] == 2
 }
 
+// Fills every bed, and only puts newcomers in rooms with a senior. Then it takes away the rooms of
+// the newcomers and of some others. So there's a plan that lacks no senior and moves nobody.
+fn full_hostel_with_a_flawless_plan(seed: Int) -> Case {
+  var rng = random.new(seed), rooms = "", pupils = List<Text>()
+  sizes = List.filled_by(3 + rng.below(2), _ => 4 + 4 * rng.below(3))
+  for room, size in sizes {
+    rooms.add("{"lh".repeat(size / 2)} ")
+    has_senior = room > 0 and rng.chance(0.8)
+    senior_year = 2 + rng.below(4)
+    for bed in 0..size {
+      girl = pupils.size
+      friend = (girl + 1 + rng.below(sizes.sum() - 1)) % sizes.sum()
+      need = if bed % 2 == 0 and rng.chance(0.3) { "low" } else { "" }
+      home: Text = if rng.chance(0.7) { "R{room}" } else { "" }
+      pupils.push(
+        if has_senior and bed == 0 {
+          "G{girl},{senior_year},senior,,{need},G{friend},{home}"
+        } else if has_senior and rng.chance(0.8) {
+          "G{girl},{1 + rng.below(senior_year - 1)},new,,{need},G{friend}"
+        } else {
+          "G{girl},3,,,{need},G{friend},{home}"
+        }
+      )
+    }
+  }
+
+  rng.shuffle(edit pupils)
+  hostel = hostel_of(rooms, pupils)
+  Case { requests: requests_of(hostel, []), hostel }
+}
+
+test "in a full hostel, nobody is moved or lacks a senior if there's no need" {
+  set_time_limit(120s)
+  case = full_hostel_with_a_flawless_plan(each(0..100))
+  expect harm(case, make_plan(case.hostel, case.requests, 0).beds, 0) == (0, 0)
+}
+
 type Damaged = beds | pupils | apart
 
 // Changes one byte of a sheet, or cuts the sheet off there.
