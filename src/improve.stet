@@ -8,44 +8,48 @@ import ./swaps
 
 pub const usual_rounds = 5000
 
-// A temperature is about how many points worse a change may be and still be accepted.
-const hot = 100_000.0
-const warm = 60.0
-const cold = 2.0
-
-// How a stage of the search judges a change. One that's `strict` never adds a flaw. One that's
-// `loose` gives flaws a price, so that it can pass through them on its way to a better draft.
-type Stage = strict | loose
-
-fn Stage.accepts(self, before: Cost, after: Cost, tolerance: Int) -> Bool {
-  match self {
-    :strict => after <= Cost { ..before, points: before.points + tolerance }
-    :loose => price(after) <= price(before) + tolerance
-  }
+// Each stage cools from one temperature to another. A temperature is about how much worse a change
+// may be and still be accepted.
+table Stage | start: F64 | end: F64 {
+  polish    | 60.0       | 2.0
+  shake     | 100_000.0  | 2.0
+  send_home | 500.0      | 100.0
 }
 
-fn price(cost: Cost) -> Int {
-  100_000 * cost.flaws.without_senior + 5000 * cost.flaws.extra_moves + cost.points
+// Polishing never adds a flaw. The other stages put a price on flaws, so that they can pass through
+// them on the way to a better draft.
+fn Stage.accepts(self, before: Cost, after: Cost, tolerance: Int) -> Bool {
+  without_senior = after.flaws.without_senior - before.flaws.without_senior
+  extra_moves = after.flaws.extra_moves - before.flaws.extra_moves
+  match self {
+    :polish => after <= Cost { ..before, points: before.points + tolerance }
+    :shake =>
+      100_000 * without_senior + 5000 * extra_moves + after.points - before.points <= tolerance
+
+    // A girl may go home at a newcomer's expense. With no wishes to hold them, the girls who are
+    // free to move then wander until that newcomer has a senior again.
+    :send_home => 1000 * without_senior + 2000 * extra_moves <= tolerance
+  }
 }
 
 // In each round, it tries as many changes as there are girls.
 pub fn improve(edit draft: Draft, rounds: Int) {
   if draft.layout.room_of.is_empty() { return }
   var rng = random.new(1)
-  anneal(edit draft, edit rng, :strict, warm, rounds)
+  anneal(edit draft, edit rng, :polish, rounds)
 
   // Freeing a senior, or undoing a move, may take steps that each add a flaw.
   flaws = draft.cost().flaws
-  if flaws == Flaws {} { return }
-  anneal(edit draft, edit rng, :loose, hot, rounds)
-  if draft.cost().flaws < flaws { anneal(edit draft, edit rng, :strict, warm, rounds) }
+  if flaws != Flaws {} { anneal(edit draft, edit rng, :shake, rounds) }
+  if draft.cost().flaws.extra_moves > 0 { anneal(edit draft, edit rng, :send_home, rounds) }
+  if draft.cost().flaws < flaws { anneal(edit draft, edit rng, :polish, rounds) }
 }
 
-// Cools from `start`, and ends with the best draft that it saw, which may be the one it was given.
-fn anneal(edit draft: Draft, edit rng: Rng, stage: Stage, start: F64, rounds: Int) {
+// Ends with the best draft that it saw, which may be the one it was given.
+fn anneal(edit draft: Draft, edit rng: Rng, stage: Stage, rounds: Int) {
   var best = copy draft.layout.room_of, lowest = draft.cost()
   for round in 0..rounds {
-    temperature = start * (cold / start).pow(F64(round) / F64(rounds))
+    temperature = stage.start * (stage.end / stage.start).pow(F64(round) / F64(rounds))
     for _ in 0..best.size {
       moves = swaps.propose(draft, edit rng)
       if moves.is_empty() { continue }

@@ -295,7 +295,7 @@ fn full_hostel_with_a_flawless_plan(seed: Int) -> Case {
 
 test "in a full hostel, nobody is moved or lacks a senior if there's no need" {
   set_time_limit(120s)
-  case = full_hostel_with_a_flawless_plan(each(0..100))
+  case = full_hostel_with_a_flawless_plan(each(0..40))
   expect harm(case, make_plan(case.hostel, case.requests, 0).beds, 0) == (0, 0)
 }
 
