@@ -17,6 +17,12 @@ SPEC.md leaves these open. Each has the answer that the program takes for now.
   and say so in the report.
 - **May a request's note name another girl?** No, since that can't be told from a request that was
   typed with a comma. Refusing a harmless note is safer than losing a request.
+- **Should the confidential sheet have notes at all?** It may, for now. But in a file that's typed by
+  hand, `Imani Ngowi,Pendo Shayo,Ahsa Jumma` reads as one request and a note, so Imani may share with
+  Asha Juma. Only dropping the column, or requiring it to come first, would rule that out.
+- **May a row leave off its last cells?** Yes, for now. But in such a row a stray comma can push a
+  wish or a need into a column of the matron's own, unnoticed. Refusing every pupil's name or need in
+  those columns would stop that, but would also refuse a column for a sister or for her present bunk.
 
 ## Rules that must always hold
 1. Every pupil has exactly one bed, and nobody shares one.
