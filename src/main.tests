@@ -169,3 +169,93 @@ test "whatever fails, the saved sheet is the old one or the new one" with scenar
     check_all_or_nothing("beds pupils apart --save next")
   })
 }
+
+const three_beds = "room,floor,bed,bunk\nTembo,ground,1,low\nTembo,ground,2,high\nTwiga,1,1,low\n"
+
+const three_girls = """
+  name,year,role,study,needs,wishes,room,bed
+  Imani Ngowi,2,,,low;ground,,Tembo,1
+  Pendo Shayo,2,,,,,Tembo,2
+  Asha Juma,2,,,,,Twiga,1
+  """
+
+// Runs the tool on those two sheets and no requests, except that `file` holds `text`. There's an
+// old file for --post to replace, and none yet for --save.
+fn run_with(file: Str, text: Str) -> CommandResult {
+  write_file("beds", three_beds)
+  write_file("pupils", three_girls)
+  write_file("wall", "last term's lists")
+  write_file(file, text)
+  run_command("beds pupils apart --post wall --save next")
+}
+
+fn expect_mistake(file: Str, text: Str, row: Int, message: Str) {
+  expect run_with(file, text)
+    == CommandResult { exit_code: 2, stderr: "roommates: {file}, row {row}: {message}\n" }
+  expect read_file("wall") == "last term's lists" and read_file("next") is none
+}
+
+fn with_villages(imani: Str, pendo: Str, asha: Str) -> Text {
+  lines = three_girls.lines()
+  "{lines[0]},village\n{lines[1]},{imani}\n{lines[2]},{pendo}\n{lines[3]},{asha}\n"
+}
+
+const stray_quote = "a cell runs over several lines, and may hide a row: look for a stray \", or put the cell on one line"
+
+test "ditto marks that would hide a girl, a bed or a request stop the run" with scenarios {
+  (file, text, row) = each(
+    ("pupils", with_villages("Moshi", "\"", "\""), 3),
+    (
+      "beds",
+      "room,floor,bed,bunk,net\nTembo,ground,1,low,new\nTembo,ground,2,high,torn\nTwiga,1,1,low,\"\nTwiga,1,2,high,\"\n",
+      4,
+    ),
+    (
+      "apart",
+      "pupil,apart from,note\nPendo Shayo,Imani Ngowi;Asha Juma,\"\nImani Ngowi,Asha Juma,\"\n",
+      2,
+    ),
+    (
+      "apart",
+      "pupil,apart from,note\nPendo Shayo,Asha Juma,\"# asked by her aunt\nPendo Shayo,Asha Juma;Imani Ngowi,\"\n",
+      2,
+    ),
+  )
+  with_tool(() => expect_mistake(file, text, row, stray_quote))
+}
+
+const uneventful_report = """
+  REPORT FOR THE MATRON (not for posting)
+
+  Girls with someone they wished for: 0 of 0 (0 with their first wish)
+
+  Rooms with newcomers who have no senior: none
+
+  Pairs who would both rather be together: none
+
+  Settled girls who change rooms: none
+
+  Settled girls who only change beds: none
+
+  Other mutual wishes not met, where one has a higher wish: none
+
+  """
+
+test "a cell with only a line break, or only a comma, is read and saved" with scenarios {
+  roll = with_villages("\"Box 12\nMoshi\"", "\"Mwika, Moshi\"", "Same")
+  unchanged = """
+    BED LISTS
+
+    Room Tembo (ground floor)
+      bed 1  low   Imani Ngowi  year 2
+      bed 2  high  Pendo Shayo  year 2
+
+    Room Twiga
+      bed 1  low  Asha Juma  year 2
+
+    """
+  with_tool(() => {
+    expect run_with("pupils", roll) == CommandResult { stdout: "{unchanged}\n{uneventful_report}" }
+    expect read_file("next") == roll
+  })
+}
