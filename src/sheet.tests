@@ -1,3 +1,9 @@
+import ./apart
+import ./beds_sheet
+import ./hostel { Building }
+import ./pupils_sheet
+import ./samples { hostel_of }
+
 fn names_and_wishes(text: Str) -> List<Text> {
   read(text, ["name", "wishes"]).rows
     .map(row => "{row.number} {row.cell("name")}: {row.items("wishes").join("+")}")
@@ -37,4 +43,57 @@ test "refuses a sheet that could be misread" {
 test "a label can't hold a terminal's control codes" {
   row = read("name\nAsha\u{1b}[2J\n", ["name"]).rows[0]
   expect row.label("name") fails BadRow { .. }
+}
+
+type Kind = beds | pupils | requests
+
+// Each has three rows, and begins and ends with a column in which anything may be written.
+table three_rows(kind: Kind) -> Str {
+  :beds     => "x,room,floor,bed,bunk,y\n,A,0,1,low,\na,A,0,2,low,b\n,A,0,3,low,"
+  :pupils   => "x,name,year,role,study,needs,wishes,room,bed,y\n,A,1,,,,,,,\na,B,1,,,,,,,b\n,C,1,,,,,,,"
+  :requests => "note,pupil,apart from,\n,A,B,\n#,A,C,\n,B,C,"
+}
+
+// How many beds, girls or requests the sheet gives, or none if it's refused.
+fn count_in(kind: Kind, text: Str) -> Size? {
+  match kind {
+    :beds => beds_sheet.read(text).beds.size
+    :pupils => pupils_sheet.read(text, Building()).pupils.size
+    :requests => apart.read(text, hostel_of("lll", ["A,1", "B,1", "C,1"])).pairs.size
+  } catch _ {
+    none
+  }
+}
+
+test "wherever two quote marks are typed in the rows, every row is read or the sheet is refused" {
+  kind = each(Kind.all)
+  text = three_rows(kind).replace(",", each(",", ";", "\t")).replace("\n", each("\n", "\r\n"))
+  expect count_in(kind, text) == 3
+  for first in text.find_or_end('\n') + 1..=text.size {
+    for second in first..=text.size {
+      typed = "{text[..first]}\"{text[first..second]}\"{text[second..]}"
+      expect (typed, count_in(kind, typed) else 3) == (typed, 3)
+    }
+  }
+}
+
+// The row that's named is the spreadsheet's: a blank line counts, and a line break in a cell
+// doesn't.
+test "a cell is refused if it has both a line break and the sheet's separator, and not otherwise" {
+  separator = each(",", ";", "\t", "|")
+  mark = each(",", ";", "\t", "|", "")
+  line_break = each("\n", "\r\n", "\r", "")
+  cell = each("\"a{mark}b{line_break}c\"", "\"{line_break}{mark}\"")
+  (layout, row) = each(
+    ("?,name,wishes\n,Asha,", 1),
+    ("name,wishes,?\nAsha,,", 1),
+    ("name,wishes\n?,", 2),
+    ("name,wishes,phone\n\"Asha\nJuma\",,\n\nZuri,,?", 4),
+  )
+  expect refusal(layout.replace(",", separator).replace("?", cell))
+    == if mark == separator and line_break != "" {
+      "{row}: a cell runs over several lines, and may hide a row: look for a stray \", or put the cell on one line"
+    } else {
+      "accepted"
+    }
 }
