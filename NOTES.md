@@ -32,6 +32,7 @@ SPEC.md leaves these open. Each has the answer that the program takes for now.
 5. No room holds a newcomer without a senior, unless the report says so.
 6. The report names every two girls who would both rather be together, unless they're kept apart.
 7. The matron is never told that no plan exists when one does.
+8. Quote marks never make a girl, a bed or a request vanish: the row is read, or the run stops.
 
 ## Other rules
 - After needs and requests, the order is: a senior for as many newcomers as possible, then no more

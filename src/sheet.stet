@@ -34,7 +34,10 @@ pub fn mistake_in(row: Int, message: Str) -> Mistakes {
 // column. Neither those nor the `optional` ones may be repeated.
 pub fn read(bytes: [u8], required: [Str], optional: [Str] = []) -> Sheet {
   text = bytes.utf8() else fail mistake_in(1, "the file isn't UTF-8 text: save it as \"CSV UTF-8\"")
-  lines = filled_lines(text) catch e { fail mistake_in(e.line, e.kind.message().text()) }
+  lines = filled_lines(text) catch csv.ParseError(e) {
+    fail mistake_in(e.line, e.kind.message().text())
+  }
+
   [(heading_row, first), ..] = lines else fail mistake_in(
     1,
     "the file is empty, but needs the headings {required.map(name => "{name}").join(", ")}",
@@ -62,12 +65,31 @@ pub fn read(bytes: [u8], required: [Str], optional: [Str] = []) -> Sheet {
 
 // Only the headings decide the separator, since the cells below them have lists with semicolons.
 fn separator_of(text: Str) -> csv.Separator {
-  csv.guess_separator(text.split('\n').first_where(line => not line.is_blank()) else "")
+  var headings = "", quotes = 0
+  for line in text.split('\n') {
+    if line.is_blank() { continue }
+    headings.add(line)
+    quotes += line.count("\"")
+    if quotes % 2 == 0 { break }  // Otherwise a quoted heading goes on in the next line.
+  }
+
+  csv.guess_separator(headings)
 }
 
+fn has_line_break(cell: Str) -> Bool { cell.has('\n') or cell.has('\r') }
+
+const hidden_row = "a cell runs over several lines, and may hide a row: look for a stray \", or put the cell on one line"
+
 fn filled_lines(text: Str) -> List<(Size, List<Text>)> {
-  var reader = csv.reader(text, separator_of(text)), lines = List<(Size, List<Text>)>()
+  separator = separator_of(text)
+  var reader = csv.reader(text, separator), lines = List<(Size, List<Text>)>()
   while reader.next() {
+    // Two stray quotes, such as ditto marks, make one cell of the rows between them. This has to
+    // come before `tidy`, which turns line breaks and tabs into spaces.
+    if reader.row.any(cell => has_line_break(cell) and cell.has(separator)) {
+      fail mistake_in(reader.row_number, hidden_row)
+    }
+
     cells = reader.row.map(cell => tidy(csv.unescape_formula(cell)))
     if cells.any(cell => not cell.is_empty()) { lines.push((reader.row_number, cells)) }
   }
