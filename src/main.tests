@@ -259,3 +259,44 @@ test "a cell with only a line break, or only a comma, is read and saved" with sc
     expect read_file("next") == roll
   })
 }
+
+test "a note without # stops the run, since it may be a misspelled name" with scenarios {
+  (rows, row) = each(
+    ("Imani Ngowi,Pendo Shayo,Ahsa Jumma\n", 2),
+    ("Imani Ngowi,Pendo Shayo,\nPendo Shayo,Imani Ngowi,asked by her guardian\n", 3),
+  )
+  with_tool(() => {
+    expect_mistake(
+      "apart",
+      "pupil,apart from,note\n{rows}",
+      row,
+      "begin a note with #, or put ; between the names under \"apart from\"",
+    )
+  })
+}
+
+test "a note with # may name any girl, and isn't a request" with scenarios {
+  requests = each(
+    "pupil,apart from,note\nImani Ngowi,Pendo Shayo, # reported by Asha Juma\n",
+    "note,pupil,apart from\n#asked by Mr Juma,Imani Ngowi,Pendo Shayo\n",
+  )
+  swapped = """
+    BED LISTS
+
+    Room Tembo (ground floor)
+      bed 1  low   Imani Ngowi  year 2
+      bed 2  high  Asha Juma    year 2
+
+    Room Twiga
+      bed 1  low  Pendo Shayo  year 2
+
+    """
+  with_moves = uneventful_report.replace(
+    "change rooms: none",
+    "change rooms: 2\n  Pendo Shayo  from Tembo to Twiga\n  Asha Juma    from Twiga to Tembo",
+  )
+  with_tool(() => {
+    expect run_with("apart", requests) == CommandResult { stdout: "{swapped}\n{with_moves}" }
+    expect read_file("wall") == swapped
+  })
+}
