@@ -30,6 +30,15 @@ spec fn asks_for(row: Row, hostel: Hostel, pair: (Size, Size)) -> Bool {
     and any name in row.items("apart from") { is_called(hostel, pair.1, name) }
 }
 
+// Outside the request's own two columns, there's nothing that could be a name.
+spec fn has_no_stray_name(row: Row, headings: [Text]) -> Bool {
+  every heading in headings {
+    heading is "pupil" | "apart from"
+      or row.cell(heading).is_empty()
+      or (heading == "note" and row.cell("note").starts_with("#"))
+  }
+}
+
 fn sheet_in(bytes: [u8]) -> Sheet {
   sheet.read(bytes, ["pupil", "apart from"], optional: ["note"])
 }
@@ -45,6 +54,11 @@ pub fn read(bytes: [u8], hostel: Hostel) -> Requests {
     every pair in result.pairs {
       any row in sheet_in(bytes).rows { asks_for(row, hostel, pair) }
     }
+  }
+
+  // Nor is one passed over because it has slipped into another column.
+  claim if succeeds {
+    every row in sheet_in(bytes).rows { has_no_stray_name(row, sheet_in(bytes).headings) }
   }
 
   list = sheet_in(bytes)

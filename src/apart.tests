@@ -138,3 +138,36 @@ test "however a third girl is named in a note, the sheet is refused" {
   text = "pupil,apart from,note\nImani Ngowi,Pendo Shayo,{before}{name}{after}"
   expect mistakes_with_full_names(text).size == 1
 }
+
+fn quoted(cell: Str) -> Text { "\"{cell.replace("\"", "\"\"")}\"" }
+
+test "however it's spelled, a name that slips out of \"apart from\" is refused" (rest: Text) {
+  (headings, row) = each(
+    ("pupil,apart from,note", "Asha,Neema,?"),
+    ("pupil,apart from,note", "Asha,Neema,?,# a quarrel"),
+    ("pupil,apart from,why,note", "Asha,Neema,?"),
+    ("note,pupil,apart from", "# a quarrel,Asha,Neema,?"),
+    ("apart from,pupil,note", "Neema,?,Asha"),
+    ("apart from,note,pupil", "Neema,?,Asha"),
+  )
+  name = each("Zuri", " z", "Ż", "'", ";", "?") + rest
+  expect mistakes("{headings}\n{row.replace("?", quoted(name))}").size == 1
+}
+
+test "what a marked note says changes neither the requests nor the messages" (words: Text) {
+  note = each("#", "  # ", "\u{a0}#Zuri;", "#\nZuri") + words
+  layout = each(
+    "pupil,apart from,note\nAsha,Neema,?",
+    "note,pupil,apart from\n?,Asha,Neema",
+    "pupil,note,apart from\nAsha,?,Neema",
+  )
+  text = layout.replace("?", quoted(note))
+  if note.has(',') and (note.has('\n') or note.has('\r')) {
+    expect mistakes(text) == [
+      "2: a cell runs over several lines, and may hide a row: look for a stray \", or put the cell on one line",
+    ]
+  } else {
+    expect read(text, three_girls()).pairs == Set.of([(0, 1)])
+    expect mistakes(text.replace("Asha", "Ahsa")) == ["2: the name under \"pupil\" isn't a pupil's"]
+  }
+}
