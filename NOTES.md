@@ -15,11 +15,6 @@ SPEC.md leaves these open. Each has the answer that the program takes for now.
 - **How many moves is a senior worth?** Any number, even with `--moves 0`. Two whole dormitories may
   be exchanged so that one more newcomer has a senior. The other way would be to leave her without,
   and say so in the report.
-- **May a request's note name another girl?** No, since that can't be told from a request that was
-  typed with a comma. Refusing a harmless note is safer than losing a request.
-- **Should the confidential sheet have notes at all?** It may, for now. But in a file that's typed by
-  hand, `Imani Ngowi,Pendo Shayo,Ahsa Jumma` reads as one request and a note, so Imani may share with
-  Asha Juma. Only dropping the column, or requiring it to come first, would rule that out.
 - **May a row leave off its last cells?** Yes, for now. But in such a row a stray comma can push a
   wish or a need into a column of the matron's own, unnoticed. Refusing every pupil's name or need in
   those columns would stop that, but would also refuse a column for a sister or for her present bunk.
@@ -33,6 +28,8 @@ SPEC.md leaves these open. Each has the answer that the program takes for now.
 6. The report names every two girls who would both rather be together, unless they're kept apart.
 7. The matron is never told that no plan exists when one does.
 8. Quote marks never make a girl, a bed or a request vanish: the row is read, or the run stops.
+9. A name that slips out of "apart from" into the next column stops the run, however it's spelled.
+10. What a marked note says never changes the lists, and is never shown.
 
 ## Other rules
 - After needs and requests, the order is: a senior for as many newcomers as possible, then no more
@@ -51,10 +48,7 @@ SPEC.md leaves these open. Each has the answer that the program takes for now.
   the run, even in a wish for a girl who has left.
 - The beds' and pupils' sheets may have other columns. The confidential sheet may only add `note`,
   so that a request in a stray column can't be missed.
-- A note is taken to name a girl if it has her first name, or another of her names with a capital,
-  unless a girl in the request has that name too. It also names her if it has every word of her name,
-  or if at least half of its words are from her name. Each part between `;` is looked at by itself.
-  There may be only one `note` column.
+- There may be only one `note` column, and a row with a note has to have a request too.
 - If a column of the matron's own follows `needs`, a second need in it is a mistake, since a comma in
   place of a `;` puts it there.
 - A row with more cells than there are headings is a mistake, even if the extra ones are blank, when

@@ -1,2 +1,2 @@
 pupil,apart from,note
-Imani Ngowi,Pendo Shayo,asked by her guardian
+Imani Ngowi,Pendo Shayo,# asked by her guardian

@@ -1,7 +1,6 @@
 // The confidential requests to be kept apart. They have a sheet and a type of their own, so that
 // the pupils' sheet can be shared, and code that isn't given them can't show them. No message here
 // has a name in it, since someone may be looking at the matron's screen.
-import unicode
 import ./hostel { Hostel }
 import ./sheet { BadRow, Row, Sheet }
 
@@ -63,17 +62,18 @@ pub fn read(bytes: [u8], hostel: Hostel) -> Requests {
 
   list = sheet_in(bytes)
   girl_by_key = sheet.index(hostel.pupils.map(pupil => pupil.name))
-  name_words = hostel.pupils.map(pupil => words_in(pupil.name))
   var pairs = Set<(Size, Size)>(), mistakes = List<sheet.Mistake>()
   for at, row in list.rows {
     invariant if mistakes.is_empty() {
-      every done in list.rows[..at] { has_all_of(pairs, hostel, done) }
+      every done in list.rows[..at] {
+        has_all_of(pairs, hostel, done) and has_no_stray_name(done, list.headings)
+      }
     }
 
     {
       check_columns(row, list.headings)
+      check_note(row)
       (girl, others) = request_in(row, girl_by_key)
-      check_note(row, others + [girl], name_words)
       pairs.extend(others.map(other => (girl, other)))
     } catch bad {
       mistakes.push(sheet.Mistake { row: row.number, message: bad.message })
@@ -87,6 +87,15 @@ pub fn read(bytes: [u8], hostel: Hostel) -> Requests {
 fn check_columns(row: Row, headings: [Text]) {
   if headings.any(heading => is_unknown(heading) and not row.cell(heading).is_empty()) {
     fail BadRow { message: "only the columns pupil, apart from and note can be filled in" }
+  }
+}
+
+// A comma in place of a ; pushes a name into the next column. A misspelled name can't be told from
+// a note by its words, so a note has to be marked.
+fn check_note(row: Row) {
+  note = row.cell("note")
+  if not note.is_empty() and not note.starts_with("#") {
+    fail BadRow { message: "begin a note with #, or put ; between the names under \"apart from\"" }
   }
 }
 
@@ -119,49 +128,3 @@ fn request_in(row: Row, girl_by_key: Map<Text, Size>) -> (Size, List<Size>) {
 }
 
 fn is_unknown(heading: Str) -> Bool { heading is not "pupil" | "apart from" | "note" }
-
-// A comma in place of a ; pushes a name into the next column. So a note may only mention the girls
-// who are `named` in its row's request.
-fn check_note(row: Row, named: [Size], name_words: [List<Text>]) {
-  expected = named.flat_map(girl => name_words[girl])
-  for item in row.items("note") {
-    words = words_in(item)
-    capitalized = unicode.words(item)
-      .filter(word => unicode.lower(word) != word)
-      .flat_map(word => words_in(word))
-    for girl, name in name_words {
-      if named.has(girl) { continue }
-
-      // A surname in small letters doesn't count, since some, such as Said, are ordinary words too.
-      has_part_of_name = name.any(
-        word => word.size > 1
-          and not expected.has(word)
-          and (capitalized.has(word) or (word == name[0] and words.has(word)))
-      )
-
-      if has_part_of_name or spells_out(words, name) {
-        fail BadRow {
-          message: "the note seems to name another pupil: put her under \"apart from\", after a ;, or reword it",
-        }
-      }
-    }
-  }
-}
-
-// Whether the words have all of her name, or little else. That counts even if they're in small
-// letters, or she shares them with the girls in the request.
-fn spells_out(words: [Text], name: [Text]) -> Bool {
-  in_common = words.count(word => name.has(word))
-  in_common > 0 and (name.all(word => words.has(word)) or 2 * in_common >= words.size)
-}
-
-fn words_in(text: Str) -> List<Text> {
-  var letters = ""
-  for character in sheet.key(text).chars {
-    letters.push_char(
-      if unicode.is_letter(character) or character.is_digit() { character } else { ' ' }
-    )
-  }
-
-  letters.words().map(word => "{word}")
-}

@@ -13,7 +13,7 @@ test "a request binds both girls, and nobody else" {
   expect not requests.separates(0, 1)
 }
 
-expect mistakes("pupil,apart from,note\nAsha,Zuri,told the nurse\n") == []
+expect mistakes("pupil,apart from,note\nAsha,Zuri,# told the nurse\n") == []
 expect mistakes("pupil,apart from\n") == []
 
 test "a request that can't be read is refused, without naming anyone" {
@@ -28,47 +28,6 @@ test "a request that can't be read is refused, without naming anyone" {
       "6: only the columns pupil, apart from and note can be filled in",
     ]
   expect mistakes("Asha,Zuri\n") == ["1: no column is headed \"pupil\""]
-}
-
-fn mistakes_with_full_names(text: Str) -> List<Text> {
-  hostel = hostel_of("llll", ["Imani Ngowi,1", "Pendo Shayo,2", "Asha Juma,4", "Mwajuma Said,3"])
-  _ = read(text, hostel) catch e { return e.all.map(it => "{it.row}: {it.message}") }
-  []
-}
-
-test "a name that slips into the note is refused, and not lost" {
-  separator = each(",", ";")
-  note = each(
-    "Asha Juma",
-    "ASHA  juma",
-    "Asha",
-    "Ahsa Juma",
-    "Asha Jumma",
-    "Juma Asha",
-    "\"Asha; Mwajuma; Zuri\"",
-    "and from Asha Juma too.",
-    "keep out of Asha Juma’s room",
-  )
-  text = "pupil,apart from,note\nImani Ngowi,Pendo Shayo,{note}".replace(",", separator)
-  expect mistakes_with_full_names(text) == [
-    "2: the note seems to name another pupil: put her under \"apart from\", after a ;, or reword it",
-  ]
-}
-
-test "a first name in the note is refused, even among other words" {
-  note = each("and also Asha", "Asha and Mwajuma", "\"Asha, Mwajuma, Zuri\"", "and Asha Jumma")
-  expect mistakes_with_full_names("pupil,apart from,note\nImani Ngowi,Pendo Shayo,{note}").size == 1
-}
-
-test "a note may mention the girls in its own request, or use a word that's also a name" {
-  note = each("Pendo Shayo", "Imani is afraid of Pendo Shayo", "her guardian said so", "?")
-  expect mistakes_with_full_names("pupil,apart from,note\nImani Ngowi,Pendo Shayo,{note}") == []
-}
-
-test "an initial, or a name that she shares with a girl in the request, doesn't name a third girl" {
-  hostel = hostel_of("lll", ["Imani Ngowi,1", "Pendo Shayo,2", "Pendo A. Ngowi,3"])
-  note = each("A long quarrel", "she says that Pendo hit her", "asked for by Mr Ngowi")
-  expect read("pupil,apart from,note\nImani Ngowi,Pendo Shayo,{note}", hostel).pairs.size == 1
 }
 
 test "a misspelled name that slips into the note is refused, if the row has a cell too many" {
@@ -117,26 +76,6 @@ test "a request is read whole or refused, and a refusal names nobody" {
   }
 
   expect requests.separates(0, 1) and requests.separates(0, 2)
-}
-
-// A word of the note is all that's left of a request that slipped, so one word has to be enough.
-test "however a third girl is named in a note, the sheet is refused" {
-  name = each(
-    "Asha Juma",
-    "Asha",
-    "asha",
-    "Juma",
-    "JUMA",
-    "Asha J.",
-    "Asha Jumma",
-    "Ahsa Juma",
-    "Miss Said",
-    "Asha/Mwajuma",
-  )
-  before = each("", "and ", "and also from ", "Pendo Shayo and ", "na pia ")
-  after = each("", " too", "'s room", " (form 4)", " since they quarreled last term")
-  text = "pupil,apart from,note\nImani Ngowi,Pendo Shayo,{before}{name}{after}"
-  expect mistakes_with_full_names(text).size == 1
 }
 
 fn quoted(cell: Str) -> Text { "\"{cell.replace("\"", "\"\"")}\"" }

@@ -118,7 +118,7 @@ test "--post writes the bed lists alone" with scenarios {
 
 test "a request that changes no bed leaves no trace on the posted lists" with scenarios {
   with_tool(() => {
-    write_file("apart", "pupil,apart from,note\nRehema,Asha;Zuri,a quarrel\n")
+    write_file("apart", "pupil,apart from,note\nRehema,Asha;Zuri,# a quarrel\n")
     expect not run_command("beds pupils apart --post wall").stdout.contains("quarrel")
     expect read_file("wall") == lists
   })
