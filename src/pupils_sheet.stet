@@ -23,6 +23,10 @@ pub fn read(bytes: [u8], building: Building) -> Hostel {
   roll.each_row(row => {
     name = row.label("name")
     if name.has(';') { fail BadRow { message: "a name can't have ; in it" } }
+
+    // In the confidential sheet, such a name could pass for a note.
+    if name.starts_with("#") { fail BadRow { message: "a name can't begin with #" } }
+
     girl = girl_by_key.get(sheet.key(name)) else panic("every row's name was listed")
     if roll.rows[girl].number != row.number {
       fail BadRow {

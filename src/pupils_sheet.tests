@@ -45,6 +45,10 @@ test "reports every cell that can't be read" {
   ]
 }
 
+test "a name can't begin as a note does" {
+  expect mistakes(["Asha #2,1", each("#Zuri,1", "  # Zuri,1")]) == ["3: a name can't begin with #"]
+}
+
 fn needs_before_a_remark(cells: Str) -> Needs {
   building = beds_sheet.read("room,floor,bed,bunk")
   read(
