@@ -224,6 +224,14 @@ test "ditto marks that would hide a girl, a bed or a request stop the run" with 
   with_tool(() => expect_mistake(file, text, row, stray_quote))
 }
 
+test "stray quotes that would make headings of a request stop the run" with scenarios {
+  requests = each(
+    "pupil,apart from,\"note\nImani Ngowi\",Pendo Shayo\n",
+    "note,pupil,apart from,\"\n\",Imani Ngowi,Pendo Shayo\n,Imani Ngowi,Asha Juma\n",
+  )
+  with_tool(() => expect_mistake("apart", requests, 1, stray_quote))
+}
+
 const uneventful_report = """
   REPORT FOR THE MATRON (not for posting)
 
