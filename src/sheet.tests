@@ -65,11 +65,11 @@ fn count_in(kind: Kind, text: Str) -> Size? {
   }
 }
 
-test "wherever two quote marks are typed in the rows, every row is read or the sheet is refused" {
+test "wherever two quote marks are typed, every row is read or the sheet is refused" {
   kind = each(Kind.all)
   text = three_rows(kind).replace(",", each(",", ";", "\t")).replace("\n", each("\n", "\r\n"))
   expect count_in(kind, text) == 3
-  for first in text.find_or_end('\n') + 1..=text.size {
+  for first in 0..=text.size {
     for second in first..=text.size {
       typed = "{text[..first]}\"{text[first..second]}\"{text[second..]}"
       expect (typed, count_in(kind, typed) else 3) == (typed, 3)
@@ -96,4 +96,18 @@ test "a cell is refused if it has both a line break and the sheet's separator, a
     } else {
       "accepted"
     }
+}
+
+test "a heading with a line break is read, if what follows it can't be a row" {
+  text = each(
+    "name,wishes,\"home\nvillage\",phone\nAsha,,,\nZuri",
+    "name,wishes,\"home\nvillage\",\nAsha",
+    "\"home\nvillage\",phone,name,wishes",
+  )
+  expect refusal(text) == "accepted"
+  expect pupils_sheet.read(
+    "name,year,role,study,needs,wishes,room,bed,\"home\nvillage\",phone\nAsha,2",
+    Building(),
+  ) succeeds
+  expect count_in(:requests, "pupil,\"apart\nfrom\",note\nA,B") == 1
 }
