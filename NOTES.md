@@ -48,6 +48,9 @@ SPEC.md leaves these open. Each has the answer that the program takes for now.
   the run, even in a wish for a girl who has left.
 - The beds' and pupils' sheets may have other columns. The confidential sheet may only add `note`,
   so that a request in a stray column can't be missed.
+- A heading with just a line break is a mistake if what follows it could be the rest of a row: it's
+  all headings of the matron's own, there are as many as the sheet's required columns less one, or
+  more, and no row reaches the last of them. That's how two stray quotes can hide the first row.
 - There may be only one `note` column, and a row with a note has to have a request too.
 - If a column of the matron's own follows `needs`, a second need in it is a mistake, since a comma in
   place of a `;` puts it there.

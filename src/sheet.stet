@@ -12,6 +12,9 @@ pub data BadRow { message: Text }
 pub type Row { pub readonly number: Size, cells: Map<Text, Text> }
 pub type Sheet { pub readonly headings: List<Text>, pub readonly rows: List<Row>, text: Text }
 
+// A row before it's put under the headings. `last_broken` is its last cell that had a line break.
+data Line { number: Size, cells: List<Text>, last_broken: Size? }
+
 // Returns what two spellings of a name have in common, if they differ only in case or spacing.
 pub fn key(name: Str) -> Text { unicode.name_key(tidy(name)) }
 
@@ -38,29 +41,43 @@ pub fn read(bytes: [u8], required: [Str], optional: [Str] = []) -> Sheet {
     fail mistake_in(e.line, e.kind.message().text())
   }
 
-  [(heading_row, first), ..] = lines else fail mistake_in(
+  [first, ..] = lines else fail mistake_in(
     1,
     "the file is empty, but needs the headings {required.map(name => "{name}").join(", ")}",
   )
 
-  headings = first.map(heading => key(heading))
+  headings = first.cells.map(heading => key(heading))
   for name in required {
     if not headings.any(heading => heading == name) {
-      fail mistake_in(heading_row, "no column is headed \"{name}\"")
+      fail mistake_in(first.number, "no column is headed \"{name}\"")
     }
   }
 
   for name in required + optional {
     if headings.count(heading => heading == name) > 1 {
-      fail mistake_in(heading_row, "more than one column is headed \"{name}\"")
+      fail mistake_in(first.number, "more than one column is headed \"{name}\"")
     }
   }
 
+  // A stray quote in the last heading, and another in the first cell below, make more headings of
+  // the rest of that row. No row then reaches the last column, though a spreadsheet's all do.
+  if first.last_broken is some(at)
+      and could_be_rest_of_row(headings[at + 1..], required, optional)
+      and lines[1..].all(line => line.cells.size < headings.size) {
+    fail mistake_in(first.number, hidden_row)
+  }
+
   Sheet {
-    rows: lines[1..].map(((number, cells)) => row_under(headings, required, number, cells)),
+    rows: lines[1..].map(line => row_under(headings, required, line.number, line.cells)),
     headings,
     text,
   }
+}
+
+fn could_be_rest_of_row(headings: [Text], required: [Str], optional: [Str]) -> Bool {
+  1 + headings.size >= required.size
+    and headings.any(heading => not heading.is_empty())
+    and not (required + optional).any(name => headings.has(name))
 }
 
 // Only the headings decide the separator, since the cells below them have lists with semicolons.
@@ -80,9 +97,9 @@ fn has_line_break(cell: Str) -> Bool { cell.has('\n') or cell.has('\r') }
 
 const hidden_row = "a cell runs over several lines, and may hide a row: look for a stray \", or put the cell on one line"
 
-fn filled_lines(text: Str) -> List<(Size, List<Text>)> {
+fn filled_lines(text: Str) -> List<Line> {
   separator = separator_of(text)
-  var reader = csv.reader(text, separator), lines = List<(Size, List<Text>)>()
+  var reader = csv.reader(text, separator), lines = List<Line>()
   while reader.next() {
     // Two stray quotes, such as ditto marks, make one cell of the rows between them. This has to
     // come before `tidy`, which turns line breaks and tabs into spaces.
@@ -91,7 +108,9 @@ fn filled_lines(text: Str) -> List<(Size, List<Text>)> {
     }
 
     cells = reader.row.map(cell => tidy(csv.unescape_formula(cell)))
-    if cells.any(cell => not cell.is_empty()) { lines.push((reader.row_number, cells)) }
+    if cells.all(cell => cell.is_empty()) { continue }
+    last_broken = reader.row.find_last_where(cell => has_line_break(cell))
+    lines.push(Line { number: reader.row_number, cells, last_broken })
   }
 
   lines
