@@ -82,15 +82,16 @@ fn could_be_rest_of_row(headings: [Text], required: [Str], optional: [Str]) -> B
 
 // Only the headings decide the separator, since the cells below them have lists with semicolons.
 fn separator_of(text: Str) -> csv.Separator {
-  var headings = "", quotes = 0
-  for line in text.split('\n') {
-    if line.is_blank() { continue }
-    headings.add(line)
-    quotes += line.count("\"")
-    if quotes % 2 == 0 { break }  // Otherwise a quoted heading goes on in the next line.
-  }
+  guess = csv.guess_separator(text.split('\n').first_where(line => not line.is_blank()) else "")
 
-  csv.guess_separator(headings)
+  // The guess may be wrong if a quoted heading goes on in the next line.
+  candidates: List<csv.Separator> = [guess, ',', ';', '\t', '|']
+  candidates.first_where(separator => can_read_first_row(text, separator)) else guess
+}
+
+fn can_read_first_row(text: Str, separator: csv.Separator) -> Bool {
+  var reader = csv.reader(text, separator)
+  reader.next() catch _ { false }
 }
 
 fn has_line_break(cell: Str) -> Bool { cell.has('\n') or cell.has('\r') }

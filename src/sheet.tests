@@ -111,3 +111,8 @@ test "a heading with a line break is read, if what follows it can't be a row" {
   ) succeeds
   expect count_in(:requests, "pupil,\"apart\nfrom\",note\nA,B") == 1
 }
+
+test "what's in a quoted heading doesn't change the separator" {
+  heading = each("\"h\n\"\"y\t\t;\"", "\"a;b;c;d\ne\"", "a;b;c;d,\"e\nf\"")
+  expect names_and_wishes("name,wishes,{heading}\nAsha,Zuri,,") == ["2 Asha: Zuri"]
+}
