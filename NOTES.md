@@ -1,23 +1,17 @@
 # Notes
 
 ## Open questions
-SPEC.md leaves these open. Each has the answer that the program takes for now.
-- **Who is a senior?** A returning pupil whom the matron marks as willing, and only for newcomers in
-  an earlier year than hers. So a willing girl in year 4 isn't a senior to a newcomer in year 5.
-- **When would two girls "both rather be together"?** When each ranks the other above everyone in
-  her own room. The other mutual wishes that weren't met are listed after those pairs.
-- **Which lists are posted?** Only the bed lists. The report shows wishes, so it's for the matron.
-- **What if two girls wish for each other and are also to be kept apart?** The request wins, and the
-  report leaves the pair out, so that nobody is prompted to put them together.
-- **How far apart is "apart"?** In different rooms, which may be next door to each other.
-- **How few moves are "few"?** One in ten of the settled girls, or two if that's more. The matron can
-  choose another number. A need, a request or a senior for a newcomer can take it higher.
-- **How many moves is a senior worth?** Any number, even with `--moves 0`. Two whole dormitories may
-  be exchanged so that one more newcomer has a senior. The other way would be to leave her without,
-  and say so in the report.
-- **May a row leave off its last cells?** Yes, for now. But in such a row a stray comma can push a
-  wish or a need into a column of the matron's own, unnoticed. Refusing every pupil's name or need in
-  those columns would stop that, but would also refuse a column for a sister or for her present bunk.
+- **Should a cell with just a line break be refused too?** It's read, as the owner asked, and that
+  leaves a gap in rule 8. Say that in the beds' or the pupils' sheet one stray `"` opens a line's last
+  cell, and another ends the next line's first cell. The two lines are then one row. That's noticed,
+  unless they leave off so many cells that the second fits into columns of the matron's own. These
+  could be Asha and Neema, or Asha alone with an address and a number, and nothing tells which:
+
+      name,year,role,study,needs,wishes,room,bed,village,phone
+      Asha,2,,,,,,,"Moshi
+      Neema",2
+
+  Refusing every line break in a cell would close the gap.
 
 ## Rules that must always hold
 1. Every pupil has exactly one bed, and nobody shares one.
@@ -32,10 +26,22 @@ SPEC.md leaves these open. Each has the answer that the program takes for now.
 10. What a marked note says never changes the lists, and is never shown.
 
 ## Other rules
+- A senior is a returning pupil whom the matron marks as willing, and only for newcomers in an
+  earlier year than hers. So a willing girl in year 4 isn't a senior to a newcomer in year 5.
+- Two girls "would both rather be together" when each ranks the other above everyone in her own room.
+  The other mutual wishes that weren't met are listed after those pairs.
+- Only the bed lists are posted. The report shows wishes, so it's for the matron.
+- Girls who are kept apart are in different rooms, which may be next door to each other.
+- If two girls wish for each other and are also to be kept apart, the request wins, and the report
+  leaves the pair out, so that nobody is prompted to put them together.
+- One in ten of the settled girls may be moved, or two if that's more. The matron can choose another
+  number. A need, a request or a senior for a newcomer can take it higher.
 - After needs and requests, the order is: a senior for as many newcomers as possible, then no more
   moves than are allowed, and then wishes, study hours and years. No amount of a later one makes
   up for an earlier. src/points.stet has the weights of the last three.
-- So when seniors are scarce, settled girls may be moved to gather the newcomers around them.
+- So a senior for a newcomer is worth any number of moves, even with `--moves 0`. Two whole
+  dormitories may be exchanged so that one more newcomer has a senior.
+- The search may give up, or miss the best plan, as README.md says.
 - A move that a need, a request or a senior calls for uses up the allowance too. A change of bed
   within a room doesn't.
 - A mutual wish counts three times as much as one that isn't returned.
@@ -52,6 +58,8 @@ SPEC.md leaves these open. Each has the answer that the program takes for now.
   all headings of the matron's own, there are as many as the sheet's required columns less one, or
   more, and no row reaches the last of them. That's how two stray quotes can hide the first row.
 - There may be only one `note` column, and a row with a note has to have a request too.
+- A row may leave off its last cells, though a stray comma in such a row can push a wish or a need
+  into a column of the matron's own, unnoticed.
 - If a column of the matron's own follows `needs`, a second need in it is a mistake, since a comma in
   place of a `;` puts it there.
 - A row with more cells than there are headings is a mistake, even if the extra ones are blank, when
