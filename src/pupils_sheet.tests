@@ -46,7 +46,8 @@ test "reports every cell that can't be read" {
 }
 
 test "a name can't begin as a note does" {
-  expect mistakes(["Asha #2,1", each("#Zuri,1", "  # Zuri,1")]) == ["3: a name can't begin with #"]
+  expect mistakes(["Asha #2,1", each("#Zuri,1", "  # Zuri,1", "'#7,1")])
+    == ["3: a name can't begin with #"]
 }
 
 fn needs_before_a_remark(cells: Str) -> Needs {
