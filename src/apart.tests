@@ -91,13 +91,14 @@ test "however it's spelled, a name that slips out of \"apart from\" is refused" 
     ("apart from,note,pupil", "Neema,?,Asha"),
   )
   name = each("Zuri", " z", "Ż", "'", ";", "?") + rest
-  if sheet.key(csv.unescape_formula(name)).starts_with("#") { return }  // That's a note.
+  cell = sheet.key(csv.unescape_formula(name))
+  if cell.is_empty() or cell.starts_with("#") { return }  // That's a note.
   expect mistakes("{headings}\n{row.replace("?", quoted(name))}").size == 1
 }
 
 // A spreadsheet puts ' before text that it could take for a number, and that isn't part of the
 // cell.
-expect mistakes("pupil,apart from,note\nAsha,Zuri,'#7") == []
+expect mistakes("pupil,apart from,note\nAsha,Zuri,'#7\nAsha,Zuri,\"'\n\"") == []
 
 test "what a marked note says changes neither the requests nor the messages" (words: Text) {
   note = each("#", "  # ", "\u{a0}#Zuri;", "#\nZuri") + words
