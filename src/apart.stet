@@ -39,7 +39,7 @@ spec fn has_no_stray_name(row: Row, headings: [Text]) -> Bool {
 }
 
 fn sheet_in(bytes: [u8]) -> Sheet {
-  sheet.read(bytes, ["pupil", "apart from"], optional: ["note"])
+  sheet.read(bytes, ["pupil", "apart from"], optional: ["note"], never_cells: ["note"])
 }
 
 // Anything that might be a request but can't be read as one is a mistake, and is never skipped.

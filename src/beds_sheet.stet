@@ -7,11 +7,12 @@ type Floor = numbered(u64) | upper
 pub fn read(bytes: [u8]) -> Building {
   var building = Building(), floors = List<Floor>()
   var room_by_key = Map<Text, Size>(), seen = Set<(Size, Text)>()
-  sheet.read(bytes, ["room", "floor", "bed", "bunk"]).each_row(row => {
+  sheet.read(bytes, ["room", "floor", "bed", "bunk"], optional: ["closed"]).each_row(row => {
     room_name = row.label("room")
     name = row.label("bed")
     floor = floor_in(row)
     is_low = is_low_bunk(row)
+    is_closed = is_closed_bed(row)
 
     room: Size = room_by_key.get_or_insert(sheet.key(room_name), building.rooms.size)
     if room == building.rooms.size {
@@ -27,7 +28,7 @@ pub fn read(bytes: [u8]) -> Building {
       fail BadRow { message: "room {room_name} already has a bed {name}" }
     }
 
-    building.add_bed(Bed { room, name, is_low })
+    building.add_bed(Bed { room, name, is_low, is_closed })
   })
 
   building
@@ -46,5 +47,13 @@ fn is_low_bunk(row: Row) -> Bool {
     "low" => true
     "high" => false
     else => fail row.unexpected("bunk", "low or high")
+  }
+}
+
+fn is_closed_bed(row: Row) -> Bool {
+  match sheet.key(row.cell("closed")) {
+    "yes" => true
+    "" => false
+    else => fail row.unexpected("closed", "yes or blank")
   }
 }

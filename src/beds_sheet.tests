@@ -30,3 +30,26 @@ test "reports every row that's wrong" {
     "7: \"room\" is blank",
   ]
 }
+
+test "a bed is closed by yes, in any case" {
+  building = read("Closed,room,floor,bed,bunk\nyes,A,0,1,low\n,A,0,2,low\n YES ,A,0,3,low")
+  expect building.beds.map(bed => bed.is_closed) == [true, false, true]
+}
+
+fn refusal(text: Str) -> Text {
+  _ = read(text) catch e { return "{e.all[0].row}: {e.all[0].message}" }
+  "accepted"
+}
+
+test "any other word under \"closed\" is refused, and so is a second such column" {
+  word = each("no", "y", "closed", "yes;yes")
+  expect refusal("room,floor,bed,bunk,closed\nA,0,1,low,{word}")
+    == "2: \"closed\" should be yes or blank, not \"{word}\""
+  expect refusal("room,floor,bed,bunk,closed,Closed")
+    == "1: more than one column is headed \"closed\""
+}
+
+test "stray quotes can't make headings of a row that has the word closed" {
+  expect refusal("room,floor,bed,bunk,\"remark\nA\",0,1,low,closed\nA,0,2,low")
+    .starts_with("1: a cell runs over several lines")
+}

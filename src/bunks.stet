@@ -12,10 +12,12 @@ pub fn give_out(layout: Layout) -> List<Size> {
   beds.map(bed => bed else panic("every girl has a room with a bed for her"))
 }
 
-// A girl keeps her bed unless it doesn't suit her, or it's a low bunk that another girl needs.
+// A girl keeps her bed unless it's closed, it doesn't suit her, or it's a low bunk that another
+// girl needs.
 fn give_out_in_room(hostel: Hostel, room: Size, girls: [Size], edit beds: [Size?]) {
-  var low = hostel.rooms[room].beds.filter(bed => hostel.beds[bed].is_low)
-  var high = hostel.rooms[room].beds.filter(bed => not hostel.beds[bed].is_low)
+  open = hostel.rooms[room].beds.filter(bed => not hostel.beds[bed].is_closed)
+  var low = open.filter(bed => hostel.beds[bed].is_low)
+  var high = open.filter(bed => not hostel.beds[bed].is_low)
   var spare_low = low.size - girls.count(girl => hostel.pupils[girl].needs.low_bunk)
 
   for girl in girls {

@@ -1,4 +1,4 @@
-import ./model { tangled_case }
+import ./model { Variety }
 import ./samples { hostel_of, requests_of }
 
 fn beds_in(room: Str, pupils: [Text]) -> List<Size> {
@@ -20,8 +20,13 @@ test "a settled girl gives up a low bunk only if it's needed" {
   expect beds_in("llh", ["A,3,,,,,R0,2", "B,3,,,,,R0,1", "C,3,,,low,,R0,3"]) == [1, 2, 0]
 }
 
-test "a girl who stays in her room only changes beds for a need, whoever shares it" {
-  case = tangled_case(each(0..200))
+test "a girl whose bed is closed takes a free one, unless she needs another girl's" {
+  expect beds_in("lxlh", ["A,1,,,,,R0,1", "B,3,,,,,R0,2"]) == [2, 1]
+  expect beds_in("lxlh", ["A,1,,,low,,R0,1", "B,3,,,,,R0,2"]) == [1, 2]
+}
+
+test "a girl who stays in her room only leaves an open bed for a need, whoever shares it" {
+  case = each(Variety.tangled, Variety.matrons).case(each(0..200))
   hostel = case.hostel
   for plan in case.every_plan().first_items(20) {
     var layout = Layout(hostel, case.requests)
@@ -32,6 +37,7 @@ test "a girl who stays in her room only changes beds for a need, whoever shares 
       expect hostel.beds[beds[girl]].room == layout.room(girl)
       own = pupil.home_bed else continue
       if hostel.beds[own].room != layout.room(girl) or beds[girl] == own { continue }
+      if hostel.beds[own].is_closed { continue }
       if hostel.beds[own].is_low {
         expect not pupil.needs.low_bunk
           and beds.find(own) is some(other)

@@ -157,8 +157,10 @@ fn Draft.cost_of_room(self, room: Size) -> Int {
   for girl in members {
     pupil = hostel.pupils[girl]
     if pupil.role is :newcomer { newcomers += 1 }
-    has_low_bunk =
-      pupil.home_bed is some(bed) and hostel.beds[bed].room == room and hostel.beds[bed].is_low
+    has_low_bunk = pupil.home_bed is some(bed)
+      and hostel.beds[bed].room == room
+      and hostel.beds[bed].is_low
+      and not hostel.beds[bed].is_closed
     if has_low_bunk or pupil.needs.low_bunk { low_wanted += 1 }
   }
 

@@ -1,7 +1,7 @@
-import ./model { small_case }
+import ./model { Variety }
 
 test "the running cost is right after any changes" {
-  case = small_case(each(0..150))
+  case = each(Variety.small, Variety.matrons).case(each(0..150))
   var draft = Draft(Layout(case.hostel, case.requests), 1)
   for beds in case.every_plan() {
     for girl, bed in beds { draft.enter(girl, case.hostel.beds[bed].room) }

@@ -3,7 +3,7 @@
 import ./study
 
 pub data Room { name: Text, is_ground: Bool, beds: List<Size> }
-pub data Bed { room: Size, name: Text, is_low: Bool }
+pub data Bed { room: Size, name: Text, is_low: Bool, is_closed: Bool = false }
 
 // The check of a plan goes by each bed's `room`, and the search and the bed lists by each room's
 // `beds`. So a room has to list the beds that are in it, once each, and no others.

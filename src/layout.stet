@@ -8,7 +8,7 @@ import ./plan
 import ./rooming { Rooming, Rules, can_finish }
 import ./space { Kind, Shortage, Tally }
 
-// All that the rules can tell about an empty room.
+// All that the rules can tell about an empty room. Closed beds aren't counted.
 pub data Shape { beds: Int, low_beds: Int, is_ground: Bool }
 
 pub type Layout {
@@ -77,8 +77,8 @@ pub fn Layout.new(hostel: Hostel, requests: Requests) -> Layout {
 
   kept_from = kept_from_each(requests, hostel.pupils.size)
   shapes = hostel.rooms.map(room => Shape {
-    beds: room.beds.size,
-    low_beds: room.beds.count(bed => hostel.beds[bed].is_low),
+    beds: room.beds.count(bed => not hostel.beds[bed].is_closed),
+    low_beds: room.beds.count(bed => hostel.beds[bed].is_low and not hostel.beds[bed].is_closed),
     is_ground: room.is_ground,
   })
 

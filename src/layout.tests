@@ -16,6 +16,12 @@ test "names the kind of bed that runs out" {
   expect shortage_in("L", ["A,1", "B,1"]) == Shortage { kind: :any_bed, girls: 2, beds: 1 }
 }
 
+test "a shortage counts only open beds" {
+  expect shortage_in("llxh", ["A,1,,,low", "B,1,,,low"])
+    == Shortage { kind: :low, girls: 2, beds: 1 }
+  expect shortage_in("lhx hx", ["A,1", "B,1"]) == Shortage { kind: :any_bed, girls: 2, beds: 1 }
+}
+
 test "a room admits only those whom it suits" {
   hostel = hostel_of("LHH l", ["A,1,,,low", "B,1,,,low", "C,1,,,ground", "D,1"])
   var layout = Layout(hostel, requests_of(hostel, ["A,D"]))

@@ -12,7 +12,7 @@ import ./sheet
 
 // Forms dormitory rooms from the pupils' wishes.
 data Options {
-  beds: cli.File,  // a CSV file with the columns room, floor, bed, bunk
+  beds: cli.File,  // a CSV file with the columns room, floor, bed, bunk, and optionally closed
   // a CSV file with the columns name, year, role, study, needs, wishes, room, bed
   pupils: cli.File,
   apart: cli.File,  // a confidential CSV file with the columns pupil, apart from

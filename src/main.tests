@@ -308,3 +308,42 @@ test "a note with # may name any girl, and isn't a request" with scenarios {
     expect read_file("wall") == swapped
   })
 }
+
+test "nobody gets a closed bed, and the lists show which they are" with scenarios {
+  building = """
+    room,floor,bed,bunk,closed
+    Tembo,ground,1,low,yes
+    Tembo,ground,2,high,
+    Tembo,ground,3,low,
+    Tembo,ground,4,high,
+    Twiga,1,1,low,Yes
+    """
+  roll = """
+    name,year,role,study,needs,wishes,room,bed
+    Asha Juma,2,,,low,,Tembo,1
+    Imani Ngowi,2,,,,,Tembo,2
+    Pendo Shayo,2,,,,,Twiga,1
+    """
+  wall = """
+    BED LISTS
+
+    Room Tembo (ground floor)
+      bed 1  low   (closed)
+      bed 2  high  Imani Ngowi  year 2
+      bed 3  low   Asha Juma    year 2
+      bed 4  high  Pendo Shayo  year 2
+
+    Room Twiga
+      bed 1  low  (closed)
+
+    """
+  with_moves = uneventful_report
+    .replace("change rooms: none", "change rooms: 1\n  Pendo Shayo  from Twiga to Tembo")
+    .replace("change beds: none", "change beds: 1\n  Asha Juma  from bed 1 to bed 3 in Tembo")
+  with_tool(() => {
+    write_file("beds", building)
+    write_file("pupils", roll)
+    expect run_command("beds pupils apart --moves 0")
+      == CommandResult { stdout: "{wall}\n{with_moves}" }
+  })
+}

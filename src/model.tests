@@ -9,7 +9,14 @@ import ./samples { hostel_of, requests_of }
 pub data Case { hostel: Hostel, requests: Requests }
 
 // `requests` is the chance that one girl asks to be kept from another.
-data Mix { rooms: Int, beds_in_room: Int, girls: Int, requests: F64, settled: F64 }
+data Mix {
+  rooms: Int,
+  beds_in_room: Int,
+  girls: Int,
+  requests: F64,
+  settled: F64,
+  closed: F64 = 0.0,
+}
 
 // Has up to 6 girls, and up to 4 rooms of up to 3 beds.
 pub fn small_case(seed: Int) -> Case {
@@ -21,6 +28,31 @@ pub fn tangled_case(seed: Int) -> Case {
   random_case(seed, Mix { rooms: 3, beds_in_room: 5, girls: 7, requests: 0.15, settled: 0.8 })
 }
 
+// The matron has closed some of its beds.
+pub fn matrons_case(seed: Int) -> Case {
+  random_case(seed, Mix {
+    rooms: 4,
+    beds_in_room: 4,
+    girls: 6,
+    requests: 0.04,
+    settled: 0.7,
+    closed: 0.2,
+  })
+}
+
+pub type Variety = small | tangled | matrons
+
+pub fn Variety.case(self, seed: Int) -> Case {
+  match self {
+    :small => small_case(seed)
+    :tangled => tangled_case(seed)
+    :matrons => matrons_case(seed)
+  }
+}
+
+// Some tests rely on particular seeds, so nothing is drawn for what a mix never has.
+fn happens(edit rng: random.Rng, chance: F64) -> Bool { chance > 0.0 and rng.chance(chance) }
+
 fn random_case(seed: Int, mix: Mix) -> Case {
   var rng = random.new(seed), rooms = "", homes = List<Text>()
   for room in 0..1 + rng.below(mix.rooms) {
@@ -28,6 +60,7 @@ fn random_case(seed: Int, mix: Mix) -> Case {
     for bed in 0..1 + rng.below(mix.beds_in_room) {
       at = rng.below(2)
       rooms.add(letters[at..at + 1])
+      if happens(edit rng, mix.closed) { rooms.add("x") }
       homes.push("R{room},{bed + 1}")
     }
 
@@ -35,7 +68,7 @@ fn random_case(seed: Int, mix: Mix) -> Case {
   }
 
   rng.shuffle(edit homes)
-  count = max(0, min(mix.girls, homes.size + 1) - rng.below(3))
+  count = max(0, min(mix.girls, homes.size - rooms.count("x") + 1) - rng.below(3))
   var pupils = List<Text>(), rows = List<Text>()
   for girl in 0..count {
     role = pick(edit rng, ["new", "senior", ""])
@@ -61,6 +94,7 @@ pub fn Case.allows(self, beds: [Size]) -> Bool {
   for girl, number in beds {
     bed = @hostel.beds[number]
     needs = @hostel.pupils[girl].needs
+    if bed.is_closed { return false }
     if needs.low_bunk and not bed.is_low { return false }
     if needs.ground_floor and not @hostel.rooms[bed.room].is_ground { return false }
     for other, hers in beds {
@@ -89,7 +123,7 @@ fn Case.add_plans(self, edit beds: List<Size>, edit by_rooms: Map<List<Size>, Li
   // Of a room's free beds, one low and one high are enough to try.
   var tried = Set<(Size, Bool)>()
   for bed, kind in @hostel.beds {
-    if beds.has(bed) or not tried.add((kind.room, kind.is_low)) { continue }
+    if beds.has(bed) or kind.is_closed or not tried.add((kind.room, kind.is_low)) { continue }
     beds.push(bed)
     @add_plans(edit beds, edit by_rooms)
     _ = beds.pop()
@@ -155,13 +189,14 @@ pub fn Case.cost(self, beds: [Size], allowed_moves: Int) -> Cost {
       .map(girl => pupils[girl])
     friction = inside.sum(one => inside.sum(other => points.friction(one, other)))
     newcomers = inside.count(pupil => pupil.role is :newcomer)
-    low = room.beds.filter(bed => @hostel.beds[bed].is_low)
+    open = room.beds.filter(bed => not @hostel.beds[bed].is_closed)
+    low = open.filter(bed => @hostel.beds[bed].is_low)
     low_wanted =
       inside.count(pupil => pupil.needs.low_bunk or low.any(bed => pupil.home_bed == bed))
-    cost += friction / max(1, room.beds.size - 1)
+    cost += friction / max(1, open.size - 1)
     cost += max(0, newcomers - (inside.size - newcomers)) * points.newcomer_outnumbering_older_girls
     cost += max(0, low_wanted - low.size) * points.low_bunk_given_up
-    if inside.size == 1 and room.beds.size > 1 { cost += points.alone_in_shared_room }
+    if inside.size == 1 and open.size > 1 { cost += points.alone_in_shared_room }
   }
 
   extra_moves = max(0, @moves(beds) - allowed_moves)

@@ -8,6 +8,7 @@ pub type Plan { pub readonly hostel: Hostel, pub readonly beds: List<Size> }
   claim has_a_bed_each(@hostel, @beds)
   claim no_bed_is_shared(@beds)
   claim needs_are_met(@hostel, @beds)
+  claim beds_are_open(@hostel, @beds)
 
 pub spec fn has_a_bed_each(hostel: Hostel, beds: [Size]) -> Bool {
   beds.size == hostel.pupils.size and every bed in beds { bed < hostel.beds.size }
@@ -27,6 +28,10 @@ spec fn needs_are_met(hostel: Hostel, beds: [Size]) -> Bool {
   }
 }
 
+spec fn beds_are_open(hostel: Hostel, beds: [Size]) -> Bool {
+  has_a_bed_each(hostel, beds) and every bed in beds { not hostel.beds[bed].is_closed }
+}
+
 spec fn requests_are_honored(hostel: Hostel, requests: Requests, beds: [Size]) -> Bool {
   has_a_bed_each(hostel, beds) and every pair in requests.pairs {
     pair.0 < beds.size
@@ -39,6 +44,7 @@ pub spec fn keeps_the_rules(hostel: Hostel, requests: Requests, beds: [Size]) ->
   has_a_bed_each(hostel, beds)
     and no_bed_is_shared(beds)
     and needs_are_met(hostel, beds)
+    and beds_are_open(hostel, beds)
     and requests_are_honored(hostel, requests, beds)
 }
 
@@ -48,6 +54,7 @@ pub fn approve(hostel: Hostel, requests: Requests, beds: [Size]) -> Plan? {
 
   if beds.size != hostel.pupils.size or beds.any(bed => bed >= hostel.beds.size) { return none }
   if has_shared_bed(beds) or has_unmet_need(hostel, beds) { return none }
+  if beds.any(bed => hostel.beds[bed].is_closed) { return none }
   if has_broken_request(hostel, requests, beds) { return none }
   Plan { hostel, beds }
 }

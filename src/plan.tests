@@ -22,3 +22,9 @@ test "a need that isn't met is refused" {
 }
 
 test "a request that isn't honored is refused" { expect not is_approved([2, 0, 4]) }
+
+test "a closed bed is refused" {
+  hostel = hostel_of("lxl", ["Asha,2,,,,,R0,1"])
+  expect approve(hostel, requests_of(hostel, []), [0]) is none
+  expect approve(hostel, requests_of(hostel, []), [1]) is not none
+}

@@ -28,7 +28,7 @@ pub fn usual_moves(hostel: Hostel) -> Size {
   max(2, hostel.pupils.count(pupil => pupil.home_room is not none) / 10)
 }
 
-// More than `allowed_moves` settled girls change rooms only for a need, a request or a senior.
+// More than `allowed_moves` settled girls change rooms only to keep a rule, or for a senior.
 pub fn make_plan(
   hostel: Hostel,
   requests: Requests,

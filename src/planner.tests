@@ -2,7 +2,7 @@ import random
 import ./apart
 import ./beds_sheet
 import ./findings
-import ./model { Case, small_case, tangled_case }
+import ./model { Case, Variety, small_case, tangled_case }
 import ./posted
 import ./pupils_sheet
 import ./report
@@ -15,8 +15,7 @@ fn rooms_for(rooms: Str, pupils: [Text], rows: [Text] = [], moves: Size = 2) -> 
 }
 
 test "finds a plan whenever there is one" {
-  seed = each(0..400)
-  case = if each(false, true) { small_case(seed) } else { tangled_case(seed) }
+  case = each(Variety.all).case(each(0..400))
   made = make_plan(case.hostel, case.requests, 2, rounds: 10) catch refusal {
     expect refusal is not :gave_up
     expect case.every_plan().is_empty()
@@ -91,9 +90,18 @@ test "a request parts two settled girls, and only one of them moves" {
   expect rooms.sorted() == [0, 1]
 }
 
+test "a girl whose bed is closed stays in her room if she can, and moves if she can't" {
+  expect rooms_for("lxhh hh", ["A,2,,,,,R0,1", "B,2,,,,,R0,2", "C,2,,,,,R1,1"], moves: 0)
+    == [0, 0, 1]
+  expect rooms_for("lxh hh", ["A,2,,,,,R0,1", "B,2,,,,,R1,1"], moves: 0) == [0, 1]
+  expect rooms_for("lxhx hh", ["A,2,,,,,R0,1", "B,2,,,,,R1,1"], moves: 0) == [1, 1]
+}
+
+test "a closed bed doesn't make a room a shared one" { expect rooms_for("ll llx", ["A,2"]) == [1] }
+
 test "a small hostel gets the best plan there is" {
   seed = each(0..200)
-  case = small_case(seed)
+  case = each(Variety.small, Variety.matrons).case(seed)
   moves = seed % 3
   lowest = case.every_plan().map(beds => case.cost(beds, moves)).min() else return
   expect case.cost(make_plan(case.hostel, case.requests, moves).beds, moves) == lowest
@@ -127,7 +135,7 @@ fn harm(case: Case, beds: [Size], allowed_moves: Int) -> (Int, Int) {
 
 test "no newcomer lacks a senior needlessly, and nobody is moved beyond the allowance for a wish" {
   seed = each(0..200)
-  case = tangled_case(seed)
+  case = each(Variety.tangled, Variety.matrons).case(seed)
   moves = seed % 3
   least = case.every_plan().map(beds => harm(case, beds, moves)).min() else return
   expect harm(case, make_plan(case.hostel, case.requests, moves).beds, moves) == least
@@ -309,7 +317,7 @@ test "a damaged sheet is refused or planned, and never crashes" (
 ) {
   rows: List<Text> = ["A,4,senior,19:00-22:00,low;ground,B;C,R0,1", "B,1,new,,,A", "\"C\",2,,,,,R1"]
   var sheets = [
-    beds_text("LH lh").into_bytes(),
+    beds_text("LH lhlx").into_bytes(),
     pupils_text(rows).into_bytes(),
     copy "pupil,apart from\nB,C\n".bytes,
   ]

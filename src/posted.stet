@@ -64,13 +64,14 @@ fn bed_line(plan: Plan, number: Size) -> List<Text> {
   require number < plan.hostel.beds.size
   claim result.size == if plan.beds.has(number) { 4 } else { 3 }
   claim result[0] == "  bed {plan.hostel.beds[number].name}"
+  claim if plan.hostel.beds[number].is_closed { result.size == 3 and result[2] == "(closed)" }
   claim every girl, pupil in plan.hostel.pupils {
     if plan.beds[girl] == number { has_name(result, pupil.name) }
   }
 
   bed = plan.hostel.beds[number]
   place: List<Text> = ["  bed {bed.name}", if bed.is_low { "low" } else { "high" }]
-  girl = plan.beds.find(number) else return place + ["-"]
+  girl = plan.beds.find(number) else return place + [if bed.is_closed { "(closed)" } else { "-" }]
   pupil = plan.hostel.pupils[girl]
   role: Text = if pupil.role is :newcomer {
     ", new"

@@ -1,6 +1,6 @@
 import random
 import ./beds_sheet
-import ./model { small_case }
+import ./model { Variety }
 import ./plan as plans
 import ./pupils_sheet
 import ./samples { beds_text, pupils_text, requests_of }
@@ -22,7 +22,7 @@ fn read_back(lists: Str) -> List<Text> {
 
 fn expected_lines(plan: Plan) -> List<Text> {
   hostel = plan.hostel
-  var occupants = List<Text>.filled(hostel.beds.size, "-")
+  var occupants: List<Text> = hostel.beds.map(bed => if bed.is_closed { "(closed)" } else { "-" })
   for girl, pupil in hostel.pupils {
     var role = if pupil.role is :newcomer { ", new" } else { "" }
     for other, younger in hostel.pupils {
@@ -44,7 +44,7 @@ fn expected_lines(plan: Plan) -> List<Text> {
 }
 
 test "the lists show every bed once, with its girl, and nothing more" {
-  case = small_case(each(0..100))
+  case = each(Variety.small, Variety.matrons).case(each(0..100))
   for beds in case.every_plan().first_items(20) {
     plan = plans.approve(case.hostel, case.requests, beds) else panic("the model allows it")
     expect read_back(bed_lists(plan)) == expected_lines(plan)

@@ -6,16 +6,24 @@ import ./pupils_sheet
 
 // Each room is a word, with a letter for each bed: l is a low bunk and h a high one, in capitals if
 // the room is on the ground floor. The rooms are named R0, R1 and so on, and their beds 1, 2, ….
+// An x after a bed's letter closes it.
 pub fn beds_text(rooms: Str) -> Text {
-  var text = "room,floor,bed,bunk\n"
+  var text = "room,floor,bed,bunk{if rooms.has('x') { ",closed" } else { "" }}"
   for room, word in rooms.words().list() {
-    for at, letter in word.bytes {
+    var bed = 0
+    for letter in word.bytes {
+      if letter == 'x' {
+        text.add(",yes")
+        continue
+      }
+
+      bed += 1
       floor = if letter is 'L' | 'H' { 0 } else { 1 }
-      text.add("R{room},{floor},{at + 1},{if letter is 'L' | 'l' { "low" } else { "high" }}\n")
+      text.add("\nR{room},{floor},{bed},{if letter is 'L' | 'l' { "low" } else { "high" }}")
     }
   }
 
-  text
+  "{text}\n"
 }
 
 pub fn pupils_text(rows: [Text]) -> Text {

@@ -34,8 +34,9 @@ pub fn mistake_in(row: Int, message: Str) -> Mistakes {
 }
 
 // The sheet has to have all of the `required` headings, so that a misspelled one can't hide a
-// column. Neither those nor the `optional` ones may be repeated.
-pub fn read(bytes: [u8], required: [Str], optional: [Str] = []) -> Sheet {
+// column. Neither those nor the `optional` ones may be repeated. `never_cells` are those optional
+// headings that no row would have as a cell, so they can't be part of a hidden row.
+pub fn read(bytes: [u8], required: [Str], optional: [Str] = [], never_cells: [Str] = []) -> Sheet {
   text = bytes.utf8() else fail mistake_in(1, "the file isn't UTF-8 text: save it as \"CSV UTF-8\"")
   lines = filled_lines(text) catch csv.ParseError(e) {
     fail mistake_in(e.line, e.kind.message().text())
@@ -62,7 +63,7 @@ pub fn read(bytes: [u8], required: [Str], optional: [Str] = []) -> Sheet {
   // A stray quote in the last heading, and another in the first cell below, make more headings of
   // the rest of that row. No row then reaches the last column, though a spreadsheet's all do.
   if first.last_broken is some(at)
-      and could_be_rest_of_row(headings[at + 1..], required, optional)
+      and could_be_rest_of_row(headings[at + 1..], required, never_cells)
       and lines[1..].all(line => line.cells.size < headings.size) {
     fail mistake_in(first.number, hidden_row)
   }
@@ -74,10 +75,10 @@ pub fn read(bytes: [u8], required: [Str], optional: [Str] = []) -> Sheet {
   }
 }
 
-fn could_be_rest_of_row(headings: [Text], required: [Str], optional: [Str]) -> Bool {
+fn could_be_rest_of_row(headings: [Text], required: [Str], never_cells: [Str]) -> Bool {
   1 + headings.size >= required.size
     and headings.any(heading => not heading.is_empty())
-    and not (required + optional).any(name => headings.has(name))
+    and not (required + never_cells).any(name => headings.has(name))
 }
 
 // Only the headings decide the separator, since the cells below them have lists with semicolons.

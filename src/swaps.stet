@@ -57,6 +57,7 @@ fn exchange(draft: Draft, edit rng: Rng, girl: Size, to: Size) -> List<Move> {
   layout = draft.layout
   from = layout.room(girl)
   most = min(layout.members[from].size, layout.shapes[to].beds)
+  if most == 0 { return [] }
   going = if rng.below(4 * most) == 0 { most } else if rng.below(3) == 0 { min(2, most) } else { 1 }
   fewest_back = max(0, going - layout.free_beds(to))
   most_back = min(layout.members[to].size, going + layout.free_beds(from))

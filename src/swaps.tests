@@ -1,9 +1,9 @@
 import ./bunks
-import ./model { small_case, tangled_case }
+import ./model { Variety }
 
 test "a change keeps the rules, and one that's refused changes nothing" {
   seed = each(0..150)
-  case = if each(false, true) { small_case(seed) } else { tangled_case(seed) }
+  case = each(Variety.all).case(seed)
   start = case.every_plan().first() else return
   if start.is_empty() { return }
   var draft = Draft(Layout(case.hostel, case.requests), 1), rng = random.new(seed)
