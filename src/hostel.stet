@@ -39,6 +39,9 @@ pub type Role = newcomer | returning | senior
 
 pub data Needs { low_bunk: Bool = false, ground_floor: Bool = false }
 
+// Where the matron has said that a girl is to sleep. With no bed, any in the room will do.
+pub data Fix { room: Size, bed: Size? }
+
 pub data Pupil {
   name: Text,
   year: Size,
@@ -48,6 +51,7 @@ pub data Pupil {
   wishes: List<Size>,  // The girls that she'd like to share with, her first choice first.
   home_room: Size?,    // Where she sleeps now, if she's settled.
   home_bed: Size?,
+  fix: Fix? = none,
 }
 
 pub fn Pupil.can_look_after(self, newcomer: Pupil) -> Bool {

@@ -13,7 +13,8 @@ import ./sheet
 // Forms dormitory rooms from the pupils' wishes.
 data Options {
   beds: cli.File,  // a CSV file with the columns room, floor, bed, bunk, and optionally closed
-  // a CSV file with the columns name, year, role, study, needs, wishes, room, bed
+  // a CSV file with the columns name, year, role, study, needs, wishes, room, bed, and optionally
+  // fixed room, fixed bed
   pupils: cli.File,
   apart: cli.File,  // a confidential CSV file with the columns pupil, apart from
   moves: Size?,     // how many settled girls may be moved for wishes (default: one in ten, or two)

@@ -347,3 +347,27 @@ test "nobody gets a closed bed, and the lists show which they are" with scenario
       == CommandResult { stdout: "{wall}\n{with_moves}" }
   })
 }
+
+const four_beds = "{three_beds}Twiga,1,2,high\n"
+const with_fixes = "name,year,role,study,needs,wishes,room,bed,fixed room,fixed bed"
+
+// Runs the tool on four beds, these rows of pupils and any requests that were written.
+fn run_fixed(rows: [Text], options: Str = "", headings: Str = with_fixes) -> CommandResult {
+  write_file("beds", four_beds)
+  write_file("pupils", "{headings}\n{rows.join("\n")}\n")
+  run_command("beds pupils apart {options}")
+}
+
+test "a fix that can't be kept along with those above it is a mistake" with scenarios {
+  with_tool(() => {
+    expect run_fixed([
+      "Asha Juma,2,,,low,,,,Tembo,",
+      "Pendo Shayo,2,,,,,,,Twiga,",
+      "Imani Ngowi,2,,,,,,,Tembo,1",
+    ])
+      == CommandResult {
+        exit_code: 2,
+        stderr: "roommates: pupils, row 4: room Tembo has too few open low bunks for her and the girls fixed there above\n",
+      }
+  })
+}

@@ -1,12 +1,14 @@
 // Reads the sheet of pupils, which has a row for each girl.
-import ./hostel { Building, Hostel, Needs, Pupil, Role }
+import ./fixes
+import ./hostel { Building, Fix, Hostel, Needs, Pupil, Role }
 import ./plan { Plan }
 import ./sheet { BadRow, Row, Sheet }
 import ./study
 
 const headings: [Str] = ["name", "year", "role", "study", "needs", "wishes", "room", "bed"]
+const optional_headings: [Str] = ["fixed room", "fixed bed"]
 
-fn roll_in(bytes: [u8]) -> Sheet { sheet.read(bytes, headings) }
+fn roll_in(bytes: [u8]) -> Sheet { sheet.read(bytes, headings, optional: optional_headings) }
 
 pub fn read(bytes: [u8], building: Building) -> Hostel {
   roll = roll_in(bytes)
@@ -40,7 +42,7 @@ pub fn read(bytes: [u8], building: Building) -> Hostel {
       fail BadRow { message: "an earlier row has another girl in this bed" }
     }
 
-    pupils.push(Pupil {
+    pupil = Pupil {
       name,
       year: year_in(row),
       role: role_in(row),
@@ -49,7 +51,11 @@ pub fn read(bytes: [u8], building: Building) -> Hostel {
       wishes: wishes_in(row, girl, girl_by_key),
       home_room,
       home_bed,
-    })
+      fix: fix_in(row, building, room_by_key),
+    }
+
+    fixes.check(pupil, pupils, building)
+    pupils.push(pupil)
   })
 
   Hostel(building, pupils)
@@ -109,6 +115,7 @@ fn needs_in(row: Row, next_heading: Text?) -> Needs {
   if not needs.is_empty()
       and next_heading is some(next)
       and not headings.has(next)
+      and not optional_headings.has(next)
       and row.items(next)
         .any(item => need_called(sheet.key(item)) is some(stray) and not needs.has(stray)) {
     fail BadRow {
@@ -143,6 +150,22 @@ fn bed_in(row: Row, building: Building, home_room: Size?) -> Size? {
   name = row.cell("bed")
   if name.is_empty() { return none }
   room = home_room else fail BadRow { message: "she has a bed but no room" }
+  bed_called(name, building, room)
+}
+
+fn fix_in(row: Row, building: Building, room_by_key: Map<Text, Size>) -> Fix? {
+  (room_name, bed_name) = (row.cell("fixed room"), row.cell("fixed bed"))
+  if room_name.is_empty() {
+    if bed_name.is_empty() { return none }
+    fail BadRow { message: "she has a fixed bed but no fixed room" }
+  }
+
+  room = room_by_key.get(sheet.key(room_name))
+    else fail BadRow { message: "there's no room {room_name} to fix her in" }
+  Fix { room, bed: if bed_name.is_empty() { none } else { bed_called(bed_name, building, room) } }
+}
+
+fn bed_called(name: Str, building: Building, room: Size) -> Size {
   key = sheet.key(name)
   bed = building.rooms[room].beds.first_where(each => sheet.key(building.beds[each].name) == key)
     else fail BadRow { message: "room {building.rooms[room].name} has no bed {name}" }

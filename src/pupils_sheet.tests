@@ -5,7 +5,7 @@ import ./samples { requests_of }
 
 fn pupils(rows: Str) -> List<Pupil> {
   building = beds_sheet.read("room,floor,bed,bunk\nTembo,0,1,low\nSimba,1,1,low\nSimba,1,2,high")
-  read("name,year,role,study,needs,wishes,room,bed\n{rows}", building).pupils
+  read("name,year,role,study,needs,wishes,room,bed,fixed room,fixed bed\n{rows}", building).pupils
 }
 
 fn mistakes(rows: [Text]) -> List<Text> {
@@ -97,6 +97,37 @@ test "a settled girl's bed has to exist, and be hers alone" {
       "4: room Tembo has no bed 2",
       "6: an earlier row has another girl in this bed",
     ]
+}
+
+test "a fixed room and bed are matched like any others" {
+  expect pupils("A,1,new,,,,,, simba ,2\nB,2,,,,,Simba,2,TEMBO\nC,2,,,,,Tembo,1")
+      .map(pupil => pupil.fix)
+    == [Fix { room: 1, bed: 2 }, Fix { room: 0, bed: none }, none]
+}
+
+test "a fixed room and bed have to exist" {
+  expect mistakes(["A,1,,,,,,,Chui", "B,1,,,,,Simba,1,,1", "C,1,,,,,Simba,2,Tembo,2"]) == [
+    "2: there's no room Chui to fix her in",
+    "3: she has a fixed bed but no fixed room",
+    "4: room Tembo has no bed 2",
+  ]
+}
+
+test "a fixed column can't be repeated" {
+  heading = each("fixed room", "fixed bed")
+  expect read(
+    "name,year,role,study,needs,wishes,room,bed,{heading},{heading.upper_ascii()}",
+    Building(),
+  ) fails sheet.Mistakes {
+    all: [sheet.Mistake { row: 1, message: "more than one column is headed \"{heading}\"" }],
+  }
+}
+
+test "a fixed room that's called Ground isn't taken for a need that has slipped" {
+  building = beds_sheet.read("room,floor,bed,bunk\nGround,0,1,low")
+  text = "name,year,role,study,wishes,room,bed,needs,fixed room\nA,1,,,,,,low,Ground"
+  expect read(text, building).pupils[0].fix == Fix { room: 0, bed: none }
+  expect read(text.replace("low,Ground", "ground,low"), building) fails sheet.Mistakes { .. }
 }
 
 test "a plan is written into the sheet, and the rest is left as it was" {

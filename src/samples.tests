@@ -27,7 +27,7 @@ pub fn beds_text(rooms: Str) -> Text {
 }
 
 pub fn pupils_text(rows: [Text]) -> Text {
-  "name,year,role,study,needs,wishes,room,bed\n{rows.join("\n")}"
+  "name,year,role,study,needs,wishes,room,bed,fixed room,fixed bed\n{rows.join("\n")}"
 }
 
 pub fn hostel_of(rooms: Str, pupils: [Text]) -> Hostel {
