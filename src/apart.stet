@@ -74,6 +74,7 @@ pub fn read(bytes: [u8], hostel: Hostel) -> Requests {
       check_columns(row, list.headings)
       check_note(row)
       (girl, others) = request_in(row, girl_by_key)
+      check_fixes(hostel, girl, others)
       pairs.extend(others.map(other => (girl, other)))
     } catch bad {
       mistakes.push(sheet.Mistake { row: row.number, message: bad.message })
@@ -96,6 +97,13 @@ fn check_note(row: Row) {
   note = row.cell("note")
   if not note.is_empty() and not note.starts_with("#") {
     fail BadRow { message: "begin a note with #, or put ; between the names under \"apart from\"" }
+  }
+}
+
+fn check_fixes(hostel: Hostel, girl: Size, others: [Size]) {
+  fix = hostel.pupils[girl].fix else return
+  if others.any(other => hostel.pupils[other].fix?.room == fix.room) {
+    fail BadRow { message: "two girls who are to be kept apart are fixed in one room" }
   }
 }
 

@@ -31,6 +31,16 @@ test "a request that can't be read is refused, without naming anyone" {
   expect mistakes("Asha,Zuri\n") == ["1: no column is headed \"pupil\""]
 }
 
+test "a request between girls who are fixed in one room is refused, naming no girl or room" {
+  hostel = hostel_of("lll l", ["A,2,,,,,,,R0,1", "B,2,,,,,R0", "C,2,,,,,R1,,R0", "D,2,,,,,,,R1"])
+  expect requests_of(hostel, ["A,B;D", "B,C", "D,C"]).pairs.size == 4
+  expect requests_of(hostel, ["A,B", each("A,C", "C,B;A")]) fails sheet.Mistakes {
+    all: [
+      sheet.Mistake { row: 3, message: "two girls who are to be kept apart are fixed in one room" },
+    ],
+  }
+}
+
 test "a misspelled name that slips into the note is refused, if the row has a cell too many" {
   expect mistakes("pupil,apart from,note\nAsha,Zuri,Nemea,").size == 1
 }

@@ -371,3 +371,21 @@ test "a fix that can't be kept along with those above it is a mistake" with scen
       }
   })
 }
+
+test "a request between two girls who are fixed in one room is a mistake" with scenarios {
+  with_tool(() => {
+    write_file(
+      "apart",
+      "pupil,apart from\nPendo Shayo,Asha Juma\nImani Ngowi,Pendo Shayo;Asha Juma\n",
+    )
+    rows: List<Text> = [
+      "Asha Juma,2,,,,,,,Tembo",
+      "Pendo Shayo,2,,,,,,,",
+      "Imani Ngowi,2,,,,,,,Tembo",
+    ]
+    expect run_fixed(rows, headings: with_fixes.trim_suffix(",fixed bed")) == CommandResult {
+      exit_code: 2,
+      stderr: "roommates: apart, row 3: two girls who are to be kept apart are fixed in one room\n",
+    }
+  })
+}
