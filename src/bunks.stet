@@ -12,10 +12,16 @@ pub fn give_out(layout: Layout) -> List<Size> {
   beds.map(bed => bed else panic("every girl has a room with a bed for her"))
 }
 
-// A girl keeps her bed unless it's closed, it doesn't suit her, or it's a low bunk that another
-// girl needs.
-fn give_out_in_room(hostel: Hostel, room: Size, girls: [Size], edit beds: [Size?]) {
-  open = hostel.rooms[room].beds.filter(bed => not hostel.beds[bed].is_closed)
+// A girl keeps her bed unless it's closed or fixed for another, it doesn't suit her, or it's a low
+// bunk that another girl needs.
+fn give_out_in_room(hostel: Hostel, room: Size, members: [Size], edit beds: [Size?]) {
+  for girl in members { beds[girl] = hostel.pupils[girl].fix?.bed }
+  fixed_beds = members.filter_map(girl => beds[girl])
+  girls = members.filter(girl => beds[girl] is none)
+
+  open = hostel.rooms[room].beds.filter(
+    bed => not hostel.beds[bed].is_closed and not fixed_beds.has(bed)
+  )
   var low = open.filter(bed => hostel.beds[bed].is_low)
   var high = open.filter(bed => not hostel.beds[bed].is_low)
   var spare_low = low.size - girls.count(girl => hostel.pupils[girl].needs.low_bunk)

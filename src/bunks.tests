@@ -25,7 +25,12 @@ test "a girl whose bed is closed takes a free one, unless she needs another girl
   expect beds_in("lxlh", ["A,1,,,low,,R0,1", "B,3,,,,,R0,2"]) == [1, 2]
 }
 
-test "a girl who stays in her room only leaves an open bed for a need, whoever shares it" {
+test "a fixed bed goes to its girl, and whoever had it takes another" {
+  expect beds_in("lhl", ["A,1,,,,,R0,1", "B,3,,,,,R0,2,R0,1", "C,3,,,,,R0,3"]) == [1, 0, 2]
+  expect beds_in("lhl", ["A,1,,,low,,R0,1", "B,3,,,,,R0,2,R0,1", "C,3,,,,,R0,3,R0"]) == [2, 0, 1]
+}
+
+test "a girl who stays in her room only changes beds for a need, a fix or a closed bed, whoever shares it" {
   case = each(Variety.tangled, Variety.matrons).case(each(0..200))
   hostel = case.hostel
   for plan in case.every_plan().first_items(20) {
@@ -37,7 +42,7 @@ test "a girl who stays in her room only leaves an open bed for a need, whoever s
       expect hostel.beds[beds[girl]].room == layout.room(girl)
       own = pupil.home_bed else continue
       if hostel.beds[own].room != layout.room(girl) or beds[girl] == own { continue }
-      if hostel.beds[own].is_closed { continue }
+      if hostel.beds[own].is_closed or case.is_fixed(own) or pupil.fix?.bed is not none { continue }
       if hostel.beds[own].is_low {
         expect not pupil.needs.low_bunk
           and beds.find(own) is some(other)

@@ -1,5 +1,6 @@
 // A layout and its cost. The cost is kept up to date as girls come and go, so that trying a change
 // takes about as long in a large hostel as in a small one.
+import ./hostel { Hostel, Pupil }
 import ./layout { Layout }
 import ./points { Cost, Flaws }
 
@@ -10,6 +11,7 @@ pub data Link { other: Size, worth: Int, is_mutual: Bool, rank: Size, their_rank
 pub type Draft {
   pub readonly layout: Layout,
   pub readonly links: List<List<Link>>,
+  low_bunk_in: List<Size?>,  // For each girl, the room where she has a low bunk that she may keep.
   allowed_moves: Size,
   moves: Int = 0,
   best_rank: List<Size>,  // For each girl, the rank of the roommate whom she likes best.
@@ -28,6 +30,7 @@ pub fn Draft.new(take layout: Layout, allowed_moves: Size) -> Draft {
 
   var draft = Draft {
     links: links_in(layout),
+    low_bunk_in: layout.hostel.pupils.map(pupil => room_of_low_bunk(layout.hostel, pupil)),
     allowed_moves,
     best_rank: layout.hostel.pupils.map(pupil => pupil.wishes.size),
     friction: List.filled(layout.shapes.size, 0),
@@ -76,6 +79,14 @@ fn links_in(layout: Layout) -> List<List<Link>> {
   }
 
   links
+}
+
+// If the matron has settled who gets her bed, or which bed she gets, no roommate can change that.
+fn room_of_low_bunk(hostel: Hostel, pupil: Pupil) -> Size? {
+  number = try pupil.home_bed
+  bed = hostel.beds[number]
+  if not bed.is_low or bed.is_closed or pupil.fix?.bed is not none { return none }
+  if hostel.pupils.any(other => other.fix?.bed == number) { none } else { bed.room }
 }
 
 pub fn Draft.cost(self) -> Cost {
@@ -150,18 +161,13 @@ fn Draft.pairs_cost(self, girl: Size) -> Int {
 }
 
 fn Draft.cost_of_room(self, room: Size) -> Int {
-  hostel = @layout.hostel
   members = @layout.members[room]
   shape = @layout.shapes[room]
   var newcomers = 0, low_wanted = 0
   for girl in members {
-    pupil = hostel.pupils[girl]
+    pupil = @layout.hostel.pupils[girl]
     if pupil.role is :newcomer { newcomers += 1 }
-    has_low_bunk = pupil.home_bed is some(bed)
-      and hostel.beds[bed].room == room
-      and hostel.beds[bed].is_low
-      and not hostel.beds[bed].is_closed
-    if has_low_bunk or pupil.needs.low_bunk { low_wanted += 1 }
+    if @low_bunk_in[girl] == room or pupil.needs.low_bunk { low_wanted += 1 }
   }
 
   // Each girl pays her average friction, or in a large dormitory it would outweigh her wishes.

@@ -78,7 +78,7 @@ pub fn Layout.new(hostel: Hostel, requests: Requests) -> Layout {
   kept_from = kept_from_each(requests, hostel.pupils.size)
   shapes = hostel.rooms.map(room => Shape {
     beds: room.beds.count(bed => not hostel.beds[bed].is_closed),
-    low_beds: room.beds.count(bed => hostel.beds[bed].is_low and not hostel.beds[bed].is_closed),
+    low_beds: room.beds.count(bed => can_meet_a_low_need(hostel, bed)),
     is_ground: room.is_ground,
   })
 
@@ -105,6 +105,13 @@ pub fn Layout.new(hostel: Hostel, requests: Requests) -> Layout {
   }
 
   Layout { hostel, shapes, kept_from, room_of, members, low_needed, waiting, free }
+}
+
+// A low bunk that's fixed for a girl who doesn't need one is no more use than a high one.
+fn can_meet_a_low_need(hostel: Hostel, bed: Size) -> Bool {
+  hostel.beds[bed].is_low
+    and not hostel.beds[bed].is_closed
+    and not hostel.pupils.any(pupil => pupil.fix?.bed == bed and not pupil.needs.low_bunk)
 }
 
 fn kept_from_each(requests: Requests, girls: Size) -> List<List<Size>> {

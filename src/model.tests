@@ -16,6 +16,7 @@ data Mix {
   requests: F64,
   settled: F64,
   closed: F64 = 0.0,
+  fixed: F64 = 0.0,
 }
 
 // Has up to 6 girls, and up to 4 rooms of up to 3 beds.
@@ -28,7 +29,7 @@ pub fn tangled_case(seed: Int) -> Case {
   random_case(seed, Mix { rooms: 3, beds_in_room: 5, girls: 7, requests: 0.15, settled: 0.8 })
 }
 
-// The matron has closed some of its beds.
+// The matron has closed some of its beds, and fixed some of its girls.
 pub fn matrons_case(seed: Int) -> Case {
   random_case(seed, Mix {
     rooms: 4,
@@ -37,6 +38,7 @@ pub fn matrons_case(seed: Int) -> Case {
     requests: 0.04,
     settled: 0.7,
     closed: 0.2,
+    fixed: 0.35,
   })
 }
 
@@ -51,7 +53,7 @@ pub fn Variety.case(self, seed: Int) -> Case {
 }
 
 // Some tests rely on particular seeds, so nothing is drawn for what a mix never has.
-fn happens(edit rng: random.Rng, chance: F64) -> Bool { chance > 0.0 and rng.chance(chance) }
+pub fn happens(edit rng: random.Rng, chance: F64) -> Bool { chance > 0.0 and rng.chance(chance) }
 
 fn random_case(seed: Int, mix: Mix) -> Case {
   var rng = random.new(seed), rooms = "", homes = List<Text>()
@@ -76,11 +78,21 @@ fn random_case(seed: Int, mix: Mix) -> Case {
     needs = pick(edit rng, ["", "", "", "", "", "", "", "low", "ground", "low;ground"])
     others = List.filled_by(count, other => other).filter(other => other != girl)
     wishes = rng.sample(others, rng.below(others.size + 1)).map(other => "G{other}").join(";")
-    home: Text = if girl < homes.size and rng.chance(mix.settled) { homes[girl] } else { "" }
+    home: Text = if girl < homes.size and rng.chance(mix.settled) { homes[girl] } else { "," }
     pupils.push("G{girl},{1 + rng.below(4)},{role},{study},{needs},{wishes},{home}")
     for other in others {
       if rng.chance(mix.requests) { rows.push("G{girl},G{other}") }
     }
+  }
+
+  // Fixes and requests that are mistakes never reach the planner, and have tests of their own.
+  for girl in 0..count {
+    if not happens(edit rng, mix.fixed) { continue }
+    place = pick(edit rng, homes)
+    var tried = copy pupils
+    tried[girl].add(",{if rng.chance(0.5) { place[..] } else { place.cut(',').0 }}")
+    _ = requests_of(hostel_of(rooms, tried), rows) catch _ { continue }
+    pupils = tried
   }
 
   hostel = hostel_of(rooms, pupils)
@@ -95,6 +107,10 @@ pub fn Case.allows(self, beds: [Size]) -> Bool {
     bed = @hostel.beds[number]
     needs = @hostel.pupils[girl].needs
     if bed.is_closed { return false }
+    if @hostel.pupils[girl].fix is some(fix) {
+      if fix.room != bed.room or (fix.bed else number) != number { return false }
+    }
+
     if needs.low_bunk and not bed.is_low { return false }
     if needs.ground_floor and not @hostel.rooms[bed.room].is_ground { return false }
     for other, hers in beds {
@@ -120,15 +136,18 @@ fn Case.add_plans(self, edit beds: List<Size>, edit by_rooms: Map<List<Size>, Li
     return
   }
 
-  // Of a room's free beds, one low and one high are enough to try.
+  // Of a room's free beds, one low and one high are enough to try, besides any that's fixed.
   var tried = Set<(Size, Bool)>()
   for bed, kind in @hostel.beds {
-    if beds.has(bed) or kind.is_closed or not tried.add((kind.room, kind.is_low)) { continue }
+    if beds.has(bed) or kind.is_closed { continue }
+    if not @is_fixed(bed) and not tried.add((kind.room, kind.is_low)) { continue }
     beds.push(bed)
     @add_plans(edit beds, edit by_rooms)
     _ = beds.pop()
   }
 }
+
+pub fn Case.is_fixed(self, bed: Size) -> Bool { @hostel.pupils.any(pupil => pupil.fix?.bed == bed) }
 
 fn Case.rooms(self, beds: [Size]) -> List<Size> { beds.map(bed => @hostel.beds[bed].room) }
 
@@ -190,9 +209,11 @@ pub fn Case.cost(self, beds: [Size], allowed_moves: Int) -> Cost {
     friction = inside.sum(one => inside.sum(other => points.friction(one, other)))
     newcomers = inside.count(pupil => pupil.role is :newcomer)
     open = room.beds.filter(bed => not @hostel.beds[bed].is_closed)
-    low = open.filter(bed => @hostel.beds[bed].is_low)
-    low_wanted =
-      inside.count(pupil => pupil.needs.low_bunk or low.any(bed => pupil.home_bed == bed))
+    low = open.filter(bed => @hostel.beds[bed].is_low and not @is_fixed(bed))
+    low_wanted = inside.count(
+      pupil => pupil.fix?.bed is none
+        and (pupil.needs.low_bunk or low.any(bed => pupil.home_bed == bed))
+    )
     cost += friction / max(1, open.size - 1)
     cost += max(0, newcomers - (inside.size - newcomers)) * points.newcomer_outnumbering_older_girls
     cost += max(0, low_wanted - low.size) * points.low_bunk_given_up

@@ -9,6 +9,7 @@ pub type Plan { pub readonly hostel: Hostel, pub readonly beds: List<Size> }
   claim no_bed_is_shared(@beds)
   claim needs_are_met(@hostel, @beds)
   claim beds_are_open(@hostel, @beds)
+  claim fixes_are_kept(@hostel, @beds)
 
 pub spec fn has_a_bed_each(hostel: Hostel, beds: [Size]) -> Bool {
   beds.size == hostel.pupils.size and every bed in beds { bed < hostel.beds.size }
@@ -32,6 +33,14 @@ spec fn beds_are_open(hostel: Hostel, beds: [Size]) -> Bool {
   has_a_bed_each(hostel, beds) and every bed in beds { not hostel.beds[bed].is_closed }
 }
 
+spec fn fixes_are_kept(hostel: Hostel, beds: [Size]) -> Bool {
+  has_a_bed_each(hostel, beds) and every girl in 0..beds.size {
+    if hostel.pupils[girl].fix is some(fix) {
+      hostel.beds[beds[girl]].room == fix.room and (fix.bed is none or fix.bed == beds[girl])
+    }
+  }
+}
+
 spec fn requests_are_honored(hostel: Hostel, requests: Requests, beds: [Size]) -> Bool {
   has_a_bed_each(hostel, beds) and every pair in requests.pairs {
     pair.0 < beds.size
@@ -45,6 +54,7 @@ pub spec fn keeps_the_rules(hostel: Hostel, requests: Requests, beds: [Size]) ->
     and no_bed_is_shared(beds)
     and needs_are_met(hostel, beds)
     and beds_are_open(hostel, beds)
+    and fixes_are_kept(hostel, beds)
     and requests_are_honored(hostel, requests, beds)
 }
 
@@ -55,7 +65,7 @@ pub fn approve(hostel: Hostel, requests: Requests, beds: [Size]) -> Plan? {
   if beds.size != hostel.pupils.size or beds.any(bed => bed >= hostel.beds.size) { return none }
   if has_shared_bed(beds) or has_unmet_need(hostel, beds) { return none }
   if beds.any(bed => hostel.beds[bed].is_closed) { return none }
-  if has_broken_request(hostel, requests, beds) { return none }
+  if has_broken_fix(hostel, beds) or has_broken_request(hostel, requests, beds) { return none }
   Plan { hostel, beds }
 }
 
@@ -77,6 +87,19 @@ fn has_unmet_need(hostel: Hostel, beds: [Size]) -> Bool {
     bed = hostel.beds[beds[girl]]
     if pupil.needs.low_bunk and not bed.is_low { return true }
     if pupil.needs.ground_floor and not hostel.rooms[bed.room].is_ground { return true }
+  }
+
+  false
+}
+
+fn has_broken_fix(hostel: Hostel, beds: [Size]) -> Bool {
+  proved require has_a_bed_each(hostel, beds)
+  claim result == not fixes_are_kept(hostel, beds)
+
+  for girl, pupil in hostel.pupils {
+    fix = pupil.fix else continue
+    if hostel.beds[beds[girl]].room != fix.room { return true }
+    if fix.bed is some(bed) and bed != beds[girl] { return true }
   }
 
   false

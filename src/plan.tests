@@ -28,3 +28,10 @@ test "a closed bed is refused" {
   expect approve(hostel, requests_of(hostel, []), [0]) is none
   expect approve(hostel, requests_of(hostel, []), [1]) is not none
 }
+
+test "a fix that isn't kept is refused" {
+  hostel = hostel_of("ll ll", ["Asha,2,,,,,,,R0", "Neema,2,,,,,,,R1,2"])
+  (asha, neema) = (each(0..4), each(0..4))
+  expect (approve(hostel, requests_of(hostel, []), [asha, neema]) is not none)
+    == (asha < 2 and neema == 3)
+}

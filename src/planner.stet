@@ -45,6 +45,7 @@ pub fn make_plan(
   }
 
   var layout = Layout(hostel, requests)
+  place_fixed_girls(edit layout)
   if layout.shortage() is some(shortage) { fail NoPlan.too_few_beds(shortage) }
   match separate.place(edit layout, separate.usual_patience) {
     :found => {}
@@ -58,6 +59,14 @@ pub fn make_plan(
   improve.improve(edit draft, rounds)
   plan.approve(hostel, requests, bunks.give_out(draft.layout))
     else panic("every stage keeps the rules, so this is a bug")
+}
+
+// No later stage moves them. Fixes that clash with each other, or with a request, were refused as
+// the sheets were read.
+fn place_fixed_girls(edit layout: Layout) {
+  for girl in 0..layout.room_of.size {
+    if layout.hostel.pupils[girl].fix is some(fix) { layout.enter(girl, fix.room) }
+  }
 }
 
 fn keep_settled_girls(edit layout: Layout) {

@@ -2,7 +2,7 @@ import random
 import ./apart
 import ./beds_sheet
 import ./findings
-import ./model { Case, Variety, small_case, tangled_case }
+import ./model { Case, Variety, happens, small_case, tangled_case }
 import ./posted
 import ./pupils_sheet
 import ./report
@@ -25,19 +25,32 @@ test "finds a plan whenever there is one" {
   expect made.beds.size == case.hostel.pupils.size and case.allows(made.beds)
 }
 
-// Puts a girl in every bed, and then gives them many needs and requests which that plan meets.
-fn full_hostel_with_a_plan(seed: Int) -> Case {
+// Returns the cells that fix a girl in this room, or in this bed of it, if she's to be fixed.
+fn drawn_fix(edit rng: random.Rng, chance: F64, room: Int, bed: Int) -> Text {
+  if not happens(edit rng, chance) { return "" }
+  if rng.chance(0.5) { "R{room}" } else { "R{room},{bed + 1}" }
+}
+
+// Puts a girl in every open bed, and then gives them many needs and requests which that plan meets.
+// `strictness` is the chance that a girl is fixed where that plan has her, or that a room has a
+// closed bed.
+fn full_hostel_with_a_plan(seed: Int, strictness: F64) -> Case {
   var rng = random.new(seed), rooms = "", pupils = List<Text>(), room_of = List<Int>()
   for room in 0..4 + rng.below(8) {
     is_ground = rng.chance(0.4)
-    for _ in 0..1 + rng.below(6) {
+    for bed in 0..1 + rng.below(6) {
       is_low = rng.chance(0.5)
       letter = if is_low { "l" } else { "h" }
       rooms.add(if is_ground { letter.upper_ascii() } else { letter })
       low = if is_low and rng.chance(0.6) { "low" } else { "" }
       ground = if is_ground and rng.chance(0.5) { "ground" } else { "" }
-      pupils.push("G{pupils.size},2,,,{low};{ground},,R{rng.below(4)}")
+      fix = drawn_fix(edit rng, strictness, room, bed)
+      pupils.push("G{pupils.size},2,,,{low};{ground},,R{rng.below(4)},,{fix}")
       room_of.push(room)
+    }
+
+    if happens(edit rng, strictness) {
+      rooms.add(if is_ground { "Lx" } else { "lx" })
     }
 
     rooms.add(" ")
@@ -56,7 +69,7 @@ fn full_hostel_with_a_plan(seed: Int) -> Case {
 
 // The claims would let it give up, or panic, on every hostel.
 test "finds a plan for a full hostel with many needs and requests" {
-  case = full_hostel_with_a_plan(each(0..300))
+  case = full_hostel_with_a_plan(each(0..300), each(0.0, 0.2, 0.7))
   made = make_plan(case.hostel, case.requests, 2, rounds: 10)
   expect made.beds.size == case.hostel.pupils.size and case.allows(made.beds)
 }
@@ -98,6 +111,16 @@ test "a girl whose bed is closed stays in her room if she can, and moves if she 
 }
 
 test "a closed bed doesn't make a room a shared one" { expect rooms_for("ll llx", ["A,2"]) == [1] }
+
+test "a move that a fix calls for uses up the allowance" {
+  pupils: List<Text> = ["A,2,,,,B,R0", "B,2,,,,A,R1", "C,2,,,,,R2,,R3"]
+  expect rooms_for("l ll l l", pupils, moves: 1) == [0, 1, 3]
+  expect rooms_for("l ll l l", pupils, moves: 2) == [1, 1, 3]
+}
+
+test "a girl who is kept from a fixed one is the one who moves" {
+  expect rooms_for("lh lh", ["A,2,,,,,R0", "B,2,,,,,R0,,R0"], each(["A,B"], ["B,A"])) == [1, 0]
+}
 
 test "a small hostel gets the best plan there is" {
   seed = each(0..200)
@@ -272,11 +295,11 @@ test "nobody is moved when the newcomers can all go to the seniors" {
 
 // Fills every bed, and only puts newcomers in rooms with a senior. Then it takes away the rooms of
 // the newcomers and of some others. So there's a plan that lacks no senior and moves nobody.
-fn full_hostel_with_a_flawless_plan(seed: Int) -> Case {
+fn full_hostel_with_a_flawless_plan(seed: Int, strictness: F64 = 0.0) -> Case {
   var rng = random.new(seed), rooms = "", pupils = List<Text>()
   sizes = List.filled_by(3 + rng.below(2), _ => 4 + 4 * rng.below(3))
   for room, size in sizes {
-    rooms.add("{"lh".repeat(size / 2)} ")
+    rooms.add("{"lh".repeat(size / 2)}{if happens(edit rng, strictness) { "lx" } else { "" }} ")
     has_senior = room > 0 and rng.chance(0.8)
     senior_year = 2 + rng.below(4)
     for bed in 0..size {
@@ -284,13 +307,14 @@ fn full_hostel_with_a_flawless_plan(seed: Int) -> Case {
       friend = (girl + 1 + rng.below(sizes.sum() - 1)) % sizes.sum()
       need = if bed % 2 == 0 and rng.chance(0.3) { "low" } else { "" }
       home: Text = if rng.chance(0.7) { "R{room}" } else { "" }
+      fix = drawn_fix(edit rng, strictness, room, bed)
       pupils.push(
         if has_senior and bed == 0 {
-          "G{girl},{senior_year},senior,,{need},G{friend},{home}"
+          "G{girl},{senior_year},senior,,{need},G{friend},{home},,{fix}"
         } else if has_senior and rng.chance(0.8) {
-          "G{girl},{1 + rng.below(senior_year - 1)},new,,{need},G{friend}"
+          "G{girl},{1 + rng.below(senior_year - 1)},new,,{need},G{friend},,,{fix}"
         } else {
-          "G{girl},3,,,{need},G{friend},{home}"
+          "G{girl},3,,,{need},G{friend},{home},,{fix}"
         }
       )
     }
@@ -307,6 +331,12 @@ test "in a full hostel, nobody is moved or lacks a senior if there's no need" {
   expect harm(case, make_plan(case.hostel, case.requests, 0).beds, 0) == (0, 0)
 }
 
+test "nor is anyone moved, or left without a senior, because other girls are fixed" {
+  set_time_limit(120s)
+  case = full_hostel_with_a_flawless_plan(each(0..10), each(0.2, 0.7))
+  expect harm(case, make_plan(case.hostel, case.requests, 0).beds, 0) == (0, 0)
+}
+
 type Damaged = beds | pupils | apart
 
 // Changes one byte of a sheet, or cuts the sheet off there.
@@ -315,7 +345,9 @@ test "a damaged sheet is refused or planned, and never crashes" (
   position: u16,
   new_byte: u8?,
 ) {
-  rows: List<Text> = ["A,4,senior,19:00-22:00,low;ground,B;C,R0,1", "B,1,new,,,A", "\"C\",2,,,,,R1"]
+  rows: List<Text> = [
+    "A,4,senior,19:00-22:00,low;ground,B;C,R0,1,R0,1", "B,1,new,,,A", "\"C\",2,,,,,R1,,R1",
+  ]
   var sheets = [
     beds_text("LH lhlx").into_bytes(),
     pupils_text(rows).into_bytes(),

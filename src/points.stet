@@ -1,5 +1,5 @@
-// What makes one plan better than another. The planner looks for the plan that costs least. Closed
-// beds, needs and requests have no price, since they're never traded.
+// What makes one plan better than another. The planner looks for the plan that costs least. Fixes,
+// closed beds, needs and requests have no price, since they're never traded.
 import ./hostel { Pupil }
 
 // These are compared a field at a time. So no number of points makes up for a move beyond the

@@ -1,6 +1,6 @@
-// Finds rooms for the girls who are named in a request to be kept apart. They go first, since
-// everyone else is sure to fit afterward. This is graph coloring, so it takes a backtracking
-// search.
+// Finds rooms for the girls who are named in a request to be kept apart. They go next after the
+// fixed girls, since everyone else is sure to fit afterward. This is graph coloring, so it takes a
+// backtracking search.
 part proofs/separate
 
 import ./layout { Layout, Shape, nobody_is_in }
@@ -21,10 +21,11 @@ type Choice { girl: Size, untried: List<Size> }
 type Search {
   girls: List<Size>,
   dead_ends: List<Int>,  // For each pupil, how often no room was left for her.
-  residents: List<Int>,  // For each room, how many girls live there now.
+  residents: List<Int>,  // For each room, how many of the waiting girls live there now.
 }
 
-// Starts from an empty layout with enough beds. It gives up after about `patience` dead ends.
+// Starts from a layout with enough beds, and moves nobody who's already in it. It gives up after
+// about `patience` dead ends.
 pub fn place(edit layout: Layout, patience: Int) -> Outcome {
   claim if result is :impossible { not can_finish(layout.rules(), old layout.room_of) }
 
@@ -40,6 +41,7 @@ pub fn place(edit layout: Layout, patience: Int) -> Outcome {
 fn Search.new(layout: Layout) -> Search {
   var girls = List<Size>(), residents = List.filled(layout.shapes.size, 0)
   for girl, pupil in layout.hostel.pupils {
+    if layout.room_of[girl] is not none { continue }
     if not layout.kept_from[girl].is_empty() { girls.push(girl) }
     if pupil.home_room is some(room) { residents[room] += 1 }
   }
@@ -48,7 +50,7 @@ fn Search.new(layout: Layout) -> Search {
   Search { girls, dead_ends: List.filled(layout.room_of.size, 0), residents }
 }
 
-// Leaves the layout empty unless it finds rooms for all.
+// Leaves the layout as it was unless it finds rooms for all.
 fn Search.attempt(edit self, edit layout: Layout, allowed_dead_ends: Int) -> Outcome {
   claim if result is :impossible { not can_finish(layout.rules(), old layout.room_of) }
   claim if result is :gave_up { layout.room_of == old layout.room_of }

@@ -9,9 +9,10 @@ const longest_chain = 8
 
 pub data Move { girl: Size, from: Size, to: Size }
 
-// Returns some moves, each of a different girl. They may break a rule.
+// Returns some moves, each of a different girl who isn't fixed. They may break any other rule.
 pub fn propose(draft: Draft, edit rng: Rng) -> List<Move> {
   girl = rng.below(draft.layout.room_of.size)
+  if not can_move(draft.layout, girl) { return [] }
   to = likely_room(draft, edit rng, girl)
   if to == draft.layout.room(girl) { return [] }
   match rng.below(16) {
@@ -37,6 +38,12 @@ pub fn attempt(edit draft: Draft, moves: [Move], will_do: fn(Cost) -> Bool) -> B
   false
 }
 
+fn can_move(layout: Layout, girl: Size) -> Bool { layout.hostel.pupils[girl].fix is none }
+
+fn movable(layout: Layout, girls: [Size]) -> List<Size> {
+  girls.filter(girl => can_move(layout, girl))
+}
+
 // In a large hostel, a room picked blindly is seldom better than her old one or a friend's.
 fn likely_room(draft: Draft, edit rng: Rng, girl: Size) -> Size {
   if draft.layout.hostel.pupils[girl].home_room is some(home)
@@ -56,20 +63,22 @@ fn likely_room(draft: Draft, edit rng: Rng, girl: Size) -> Size {
 fn exchange(draft: Draft, edit rng: Rng, girl: Size, to: Size) -> List<Move> {
   layout = draft.layout
   from = layout.room(girl)
-  most = min(layout.members[from].size, layout.shapes[to].beds)
+  (here, there) = (movable(layout, layout.members[from]), movable(layout, layout.members[to]))
+  most = min(here.size, there.size + layout.free_beds(to))
   if most == 0 { return [] }
   going = if rng.below(4 * most) == 0 { most } else if rng.below(3) == 0 { min(2, most) } else { 1 }
   fewest_back = max(0, going - layout.free_beds(to))
-  most_back = min(layout.members[to].size, going + layout.free_beds(from))
+  most_back = min(there.size, going + layout.free_beds(from))
   coming = match rng.below(4) {
     0 => fewest_back
     1 => min(going + 1, most_back)
     else => min(going, most_back)
   }
 
-  var moves = group_around(draft, edit rng, girl, going).map(each => Move { girl: each, from, to })
-  if coming > 0 and rng.choice(layout.members[to]) is some(first) {
-    for other in group_around(draft, edit rng, first, coming) {
+  var moves =
+    group_around(draft, edit rng, girl, here, going).map(each => Move { girl: each, from, to })
+  if coming > 0 and rng.choice(there) is some(first) {
+    for other in group_around(draft, edit rng, first, there, coming) {
       moves.push(Move { girl: other, from: to, to: from })
     }
   }
@@ -77,18 +86,20 @@ fn exchange(draft: Draft, edit rng: Rng, girl: Size, to: Size) -> List<Move> {
   moves
 }
 
-// Returns her and some of her roommates, `size` in all, with her friends first.
-fn group_around(draft: Draft, edit rng: Rng, girl: Size, size: Int) -> List<Size> {
+// Returns her and some of the other `members` of her room, `size` in all, with her friends first.
+fn group_around(draft: Draft, edit rng: Rng, girl: Size, members: [Size], size: Int) -> List<Size> {
   var group: List<Size> = [girl]
   if size == 1 { return group }
   room = draft.layout.room(girl)
   for link in draft.links[girl] {
-    if group.size < size and link.is_mutual and draft.layout.room_of[link.other] == room {
+    if group.size < size
+        and link.is_mutual
+        and draft.layout.room_of[link.other] == room
+        and can_move(draft.layout, link.other) {
       group.push(link.other)
     }
   }
 
-  members = draft.layout.members[room]
   start = rng.below(members.size)
   for at in start..start + members.size {
     if group.size < size { _ = group.push_unique(members[at % members.size]) }
@@ -102,13 +113,13 @@ fn rotation(draft: Draft, edit rng: Rng, girl: Size, to: Size) -> List<Move> {
   layout = draft.layout
   from = layout.room(girl)
   var moves: List<Move> = [Move { girl, from, to }]
-  second = rng.choice(layout.members[to]) else return moves
+  second = rng.choice(movable(layout, layout.members[to])) else return moves
   next = likely_room(draft, edit rng, second)
   if next == to { return [] }
   moves.push(Move { girl: second, from: to, to: next })
   if next != from
       and (layout.free_beds(next) == 0 or rng.below(2) == 0)
-      and rng.choice(layout.members[next]) is some(third) {
+      and rng.choice(movable(layout, layout.members[next])) is some(third) {
     moves.push(Move { girl: third, from: next, to: from })
   }
 
@@ -122,7 +133,7 @@ fn chain(draft: Draft, edit rng: Rng, girl: Size, to: Size) -> List<Move> {
   var moves: List<Move> = [Move { girl, from: layout.room(girl), to }], settled = 0
   while settled < moves.size <= longest_chain {
     move = moves[settled]
-    if rng.choice(in_the_way(layout, moves, move)) is some(other) {
+    if rng.choice(movable(layout, in_the_way(layout, moves, move))) is some(other) {
       next = if rng.below(2) == 0 { move.from } else { likely_room(draft, edit rng, other) }
       moves.push(Move {
         girl: other,
