@@ -57,6 +57,8 @@ const matrons_report = """
 
   Other mutual wishes not met, where one has a higher wish: none
 
+  Girls fixed by the matron: none
+
   """
 
 test "prints the bed lists and the report" with scenarios {
@@ -247,6 +249,8 @@ const uneventful_report = """
 
   Other mutual wishes not met, where one has a higher wish: none
 
+  Girls fixed by the matron: none
+
   """
 
 test "a cell with only a line break, or only a comma, is read and saved" with scenarios {
@@ -387,5 +391,100 @@ test "a request between two girls who are fixed in one room is a mistake" with s
       exit_code: 2,
       stderr: "roommates: apart, row 3: two girls who are to be kept apart are fixed in one room\n",
     }
+  })
+}
+
+// What's printed for the four beds. `changes` has the sections of the report that aren't empty.
+fn printed(tembo: [Text], twiga: [Text], changes: [Text]) -> CommandResult {
+  var report = copy uneventful_report
+  for change in changes {
+    title = change.cut(':').0
+    usual =
+      report.lines().first_where(line => line.starts_with(title)) else panic("it has this section")
+    report = report.replace(usual, change)
+  }
+
+  CommandResult {
+    stdout: "BED LISTS\n\nRoom Tembo (ground floor)\n  bed 1  low   {tembo[0]}\n  bed 2  high  {tembo[1]}\n"
+      + "\nRoom Twiga\n  bed 1  low   {twiga[0]}\n  bed 2  high  {twiga[1]}\n\n{report}",
+  }
+}
+
+test "friends who are fixed in different rooms stay there, and are reported" with scenarios {
+  rows: List<Text> = [
+    "Asha Juma,2,,,,Pendo Shayo,Tembo,1,Tembo",
+    "Imani Ngowi,2,,,,,Tembo,2,",
+    "Pendo Shayo,2,,,,Asha Juma,Twiga,1, twiga",
+    "Saida Ally,2,,,,,Twiga,2,",
+  ]
+  with_tool(() => {
+    expect run_fixed(rows, headings: with_fixes.trim_suffix(",fixed bed")) == printed(
+      ["Asha Juma    year 2", "Imani Ngowi  year 2"],
+      ["Pendo Shayo  year 2", "Saida Ally   year 2"],
+      [
+        "Girls with someone they wished for: 0 of 2 (0 with their first wish)",
+        "Pairs who would both rather be together: 1\n  Asha Juma (Tembo)  and Pendo Shayo (Twiga)",
+        "Girls fixed by the matron: 2\n  Asha Juma    in Tembo\n  Pendo Shayo  in Twiga",
+      ],
+    )
+  })
+}
+
+test "a fix moves her and displaces another, even with --moves 0" with scenarios {
+  rows: List<Text> = [
+    "Asha Juma,2,,,ground,,Tembo,1,,",
+    "Imani Ngowi,2,,,,,Tembo,2,,",
+    "Pendo Shayo,2,,,,,Twiga,1,Tembo,",
+    "Saida Ally,2,,,,,Twiga,2,,",
+  ]
+  with_tool(() => {
+    expect run_fixed(rows, "--moves 0") == printed(
+      ["Asha Juma    year 2", "Pendo Shayo  year 2"],
+      ["Imani Ngowi  year 2", "Saida Ally   year 2"],
+      [
+        "Settled girls who change rooms: 2\n  Imani Ngowi  from Tembo to Twiga\n  Pendo Shayo  from Twiga to Tembo",
+        "Girls fixed by the matron: 1\n  Pendo Shayo  in Tembo",
+      ],
+    )
+  })
+}
+
+test "a girl whose low bunk is fixed for another moves to one that she can have" with scenarios {
+  rows: List<Text> = [
+    "Asha Juma,2,,,low,,Tembo,1,,",
+    "Imani Ngowi,2,,,,,Tembo,2,Tembo,1",
+    "Pendo Shayo,2,,,,,Twiga,2,,",
+  ]
+  with_tool(() => {
+    expect run_fixed(rows, "--moves 0") == printed(
+      ["Imani Ngowi  year 2", "-"],
+      ["Asha Juma    year 2", "Pendo Shayo  year 2"],
+      [
+        "Settled girls who change rooms: 1\n  Asha Juma  from Tembo to Twiga",
+        "Settled girls who only change beds: 1\n  Imani Ngowi  from bed 2 to bed 1 in Tembo",
+        "Girls fixed by the matron: 1\n  Imani Ngowi  in Tembo, bed 1",
+      ],
+    )
+  })
+}
+
+test "a newcomer who is fixed away from the senior is reported, and --save keeps the fixes"
+    with scenarios {
+  rows: List<Text> = [
+    "Asha Juma,4,senior,,,,Twiga,1,Twiga,",
+    "Imani Ngowi,2,,,,,Tembo,1,,",
+    "Pendo Shayo,4,,,,,Twiga,2,,",
+    "Neema Mbwambo,1,new,,,,,,Tembo,2",
+  ]
+  with_tool(() => {
+    expect run_fixed(rows, "--save next") == printed(
+      ["Imani Ngowi    year 2", "Neema Mbwambo  year 1, new"],
+      ["Asha Juma    year 4", "Pendo Shayo  year 4"],
+      [
+        "Rooms with newcomers who have no senior: 1\n  Room Tembo  Neema Mbwambo",
+        "Girls fixed by the matron: 2\n  Asha Juma      in Twiga\n  Neema Mbwambo  in Tembo, bed 2",
+      ],
+    )
+    expect read_file("next") == read_file("pupils")?.replace("new,,,,,,", "new,,,,Tembo,2,")
   })
 }

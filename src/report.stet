@@ -21,6 +21,7 @@ pub fn for_matron(plan: Plan, requests: Requests) -> Text {
       "Other mutual wishes not met, where one has a higher wish",
       other_pairs(plan, requests),
     )
+    + section("Girls fixed by the matron", fixed_girls(plan))
 }
 
 fn wishes_met(plan: Plan) -> Text {
@@ -186,6 +187,18 @@ fn bed_changes(plan: Plan) -> List<List<Text>> {
       change = "from bed {beds[own].name} to bed {beds[plan.beds[girl]].name}"
       rows.push([pupil.name, "{change} in {plan.hostel.rooms[room].name}"])
     }
+  }
+
+  rows
+}
+
+fn fixed_girls(plan: Plan) -> List<List<Text>> {
+  var rows = List<List<Text>>()
+  for pupil in plan.hostel.pupils {
+    fix = pupil.fix else continue
+    var place = "in {plan.hostel.rooms[fix.room].name}"
+    if fix.bed is some(bed) { place.add(", bed {plan.hostel.beds[bed].name}") }
+    rows.push([pupil.name, place])
   }
 
   rows

@@ -1,4 +1,4 @@
-import ./model { Case, small_case, tangled_case }
+import ./model { Case, Variety }
 import ./plan as plans
 import ./samples { hostel_of, requests_of }
 
@@ -40,13 +40,19 @@ test "two girls would rather be together if each ranks the other above her roomm
   report = report_on_friends([])
   expect report.contains("\nGirls with someone they wished for: 2 of 5 (1 with their first wish)\n")
   expect report.contains("\nPairs who would both rather be together: 1\n  A (R0)  and D (R1)\n\n")
-  expect report.ends_with("where one has a higher wish: 1\n  A (R0)  and E (R1)\n")
+  expect report.contains("where one has a higher wish: 1\n  A (R0)  and E (R1)\n\n")
 }
 
 test "girls who are kept apart are never suggested to each other" {
   report = report_on_friends(each(["A,D;E"], ["D,A", "E,A"]))
   expect report.contains("\nPairs who would both rather be together: none\n")
-  expect report.ends_with("where one has a higher wish: none\n")
+  expect report.contains("where one has a higher wish: none\n\n")
+}
+
+test "ends with the fixed girls, in the order of the sheet" {
+  expect report_on("lh lh", ["Zuri,2,,,,,,,r1", "B,2", "Amani,1,new,,,,,,R0,2"], [2, 0, 1])
+    .ends_with("\n\nGirls fixed by the matron: 2\n  Zuri   in R1\n  Amani  in R0, bed 2\n")
+  expect report_on("l", ["A,2"], [0]).ends_with("\n\nGirls fixed by the matron: none\n")
 }
 
 // Reads a section as the matron would, and checks the count beside its title.
@@ -100,8 +106,7 @@ fn expected_pairs(case: Case, rooms: [Size]) -> List<Text> {
 }
 
 test "the printed report has exactly the rooms, the pairs and the moves, for any plan" {
-  seed = each(0..100)
-  case = if each(false, true) { small_case(seed) } else { tangled_case(seed) }
+  case = each(Variety.all).case(each(0..100))
   for beds in case.every_plan().first_items(20) {
     plan = plans.approve(case.hostel, case.requests, beds) else panic("the model allows it")
     report = for_matron(plan, case.requests)
