@@ -129,7 +129,9 @@ fn run(options: Options) {
   requests = load(options.apart).parse(bytes => apart.read(bytes, hostel))
   moves = options.moves else planner.usual_moves(hostel)
   plan = planner.make_plan(hostel, requests, moves) catch why {
-    fail stop(:no_plan, "no lists were made: {why}")
+    has_fix = hostel.pupils.any(pupil => pupil.fix is not none)
+    hint = if has_fix { "; a fixed place may be the cause" } else { "" }
+    fail stop(:no_plan, "no lists were made: {why}{hint}")
   }
 
   lists = posted.bed_lists(plan)

@@ -488,3 +488,25 @@ test "a newcomer who is fixed away from the senior is reported, and --save keeps
     expect read_file("next") == read_file("pupils")?.replace("new,,,,,,", "new,,,,Tembo,2,")
   })
 }
+
+test "if there's no plan and a girl is fixed, the message says that may be why" with scenarios {
+  hint = "; a fixed place may be the cause"
+  with_tool(() => {
+    expect run_fixed(["Asha Juma,2,,,low;ground,,Tembo,1,,", "Imani Ngowi,2,,,,,Tembo,2,Tembo,1"])
+      == no_lists(
+        "1 girl who isn't fixed needs a low bunk on the ground floor, but the hostel has 0 such beds left{hint}"
+      )
+    expect run_fixed(["A,2,,,,,,,Tembo,1", "B,2", "C,2", "D,2", "E,2"])
+      == no_lists("5 girls need a bed, but the hostel has 4 such beds{hint}")
+    write_file("apart", "pupil,apart from\nC,A;B\n")
+    expect run_fixed(["A,2,,,,,,,Tembo", "B,2,,,,,,,Twiga", "C,2"])
+      == no_lists("these beds can't meet every need and every request to be kept apart{hint}")
+  })
+}
+
+test "if there's no plan, the message counts only open beds" with scenarios {
+  with_tool(() => {
+    expect run_with("beds", three_beds.replace("bunk", "bunk,closed").replace("high", "high,yes"))
+      == no_lists("3 girls need a bed, but the hostel has 2 such beds")
+  })
+}

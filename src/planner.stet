@@ -8,14 +8,16 @@ import ./layout { Layout }
 import ./pairs
 import ./plan { Plan }
 import ./separate
-import ./space { Shortage }
+import ./space { Shortage, Tally }
 
-pub type NoPlan = too_few_beds(Shortage) | cannot_keep_apart | gave_up
+// `too_few_left` counts the girls who aren't fixed, and the beds that the others leave for them.
+pub type NoPlan = too_few_beds(Shortage) | too_few_left(Shortage) | cannot_keep_apart | gave_up
 
 NoPlan is Shown {
   fn text(self) -> Text {
     match self {
       :too_few_beds(short) => "{short.girls.with_noun("girl needs", "girls need")} {short.kind.beds}, but the hostel has {short.beds.with_noun("such bed", "such beds")}"
+      :too_few_left(short) => "{short.girls.with_noun("girl who isn't fixed needs", "girls who aren't fixed need")} {short.kind.beds}, but the hostel has {short.beds.with_noun("such bed", "such beds")} left"
       :cannot_keep_apart => "these beds can't meet every need and every request to be kept apart"
       :gave_up =>
         "no way was found to honor every request to be kept apart, though there may be one"
@@ -46,7 +48,11 @@ pub fn make_plan(
 
   var layout = Layout(hostel, requests)
   place_fixed_girls(edit layout)
-  if layout.shortage() is some(shortage) { fail NoPlan.too_few_beds(shortage) }
+  if layout.shortage() is some(left) {
+    if shortage_without_fixes(hostel) is some(shortage) { fail NoPlan.too_few_beds(shortage) }
+    fail NoPlan.too_few_left(left)
+  }
+
   match separate.place(edit layout, separate.usual_patience) {
     :found => {}
     :impossible => fail NoPlan.cannot_keep_apart
@@ -67,6 +73,18 @@ fn place_fixed_girls(edit layout: Layout) {
   for girl in 0..layout.room_of.size {
     if layout.hostel.pupils[girl].fix is some(fix) { layout.enter(girl, fix.room) }
   }
+}
+
+fn shortage_without_fixes(hostel: Hostel) -> Shortage? {
+  var girls = Tally {}, beds = Tally {}
+  for pupil in hostel.pupils { girls.add_girls(1, pupil.needs) }
+  for bed in hostel.beds {
+    if not bed.is_closed {
+      beds.add_beds(1, Int(bed.is_low), hostel.rooms[bed.room].is_ground)
+    }
+  }
+
+  space.shortage(girls, beds)
 }
 
 fn keep_settled_girls(edit layout: Layout) {
