@@ -66,13 +66,27 @@ pub spec fn Layout.rules(self) -> Rules {
   Rules { pupils: @hostel.pupils, shapes: @shapes, kept_from: @kept_from }
 }
 
+// Who is where once the fixed girls have their rooms, and nobody else has.
+pub spec fn fixed_rooms(hostel: Hostel) -> [Size?] {
+  claim result.size == hostel.pupils.size
+  claim every girl, pupil in hostel.pupils { result[girl] == pupil.fix?.room }
+
+  hostel.pupils.map(pupil => pupil.fix?.room)
+}
+
 // Returns a layout in which every room is empty.
 pub fn Layout.new(hostel: Hostel, requests: Requests) -> Layout {
   claim every place in result.room_of { place is none }
+  claim if requests.pairs.is_empty() {
+    every others in result.kept_from { others.is_empty() }
+  }
+
   claim every beds: List<Size> {
-    if plan.keeps_the_rules(hostel, requests, beds) { can_finish(result.rules(), result.room_of) }
+    if plan.keeps_the_rules(hostel, requests, beds) {
+      can_finish(result.rules(), fixed_rooms(hostel))
+    }
   } by {
-    a_plan_is_a_rooming(hostel, requests, beds, result.rules(), result.room_of)
+    a_plan_is_a_rooming(hostel, requests, beds, result.rules())
   }
 
   kept_from = kept_from_each(requests, hostel.pupils.size)
@@ -116,6 +130,10 @@ fn can_meet_a_low_need(hostel: Hostel, bed: Size) -> Bool {
 
 fn kept_from_each(requests: Requests, girls: Size) -> List<List<Size>> {
   claim result.size == girls
+  claim if requests.pairs.is_empty() {
+    every others in result { others.is_empty() }
+  }
+
   claim every girl in 0..girls {
     every other in result[girl] {
       requests.pairs.has((girl, other)) or requests.pairs.has((other, girl))

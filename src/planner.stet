@@ -4,7 +4,7 @@ import ./bunks
 import ./draft { Draft }
 import ./hostel { Hostel }
 import ./improve
-import ./layout { Layout }
+import ./layout { Layout, fixed_rooms }
 import ./pairs
 import ./plan { Plan }
 import ./separate
@@ -46,6 +46,8 @@ pub fn make_plan(
     every beds: List<Size> { not plan.keeps_the_rules(hostel, requests, beds) }
   }
 
+  claim if requests.pairs.is_empty() { never fails NoPlan.gave_up }
+
   var layout = Layout(hostel, requests)
   place_fixed_girls(edit layout)
   if layout.shortage() is some(left) {
@@ -70,6 +72,9 @@ pub fn make_plan(
 // No later stage moves them. Fixes that clash with each other, or with a request, were refused as
 // the sheets were read.
 fn place_fixed_girls(edit layout: Layout) {
+  proved require every place in layout.room_of { place is none }
+  claim layout.room_of == fixed_rooms(layout.hostel)
+
   for girl in 0..layout.room_of.size {
     if layout.hostel.pupils[girl].fix is some(fix) { layout.enter(girl, fix.room) }
   }

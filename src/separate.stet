@@ -28,6 +28,7 @@ type Search {
 // about `patience` dead ends.
 pub fn place(edit layout: Layout, patience: Int) -> Outcome {
   claim if result is :impossible { not can_finish(layout.rules(), old layout.room_of) }
+  claim if every others in layout.kept_from { others.is_empty() } { result is :found }
 
   var search = Search.new(layout), allowed = 16
   loop {
@@ -54,6 +55,7 @@ fn Search.new(layout: Layout) -> Search {
 fn Search.attempt(edit self, edit layout: Layout, allowed_dead_ends: Int) -> Outcome {
   claim if result is :impossible { not can_finish(layout.rules(), old layout.room_of) }
   claim if result is :gave_up { layout.room_of == old layout.room_of }
+  claim if @girls.is_empty() { result is :found }
 
   spec rules = layout.rules()
   spec start = layout.room_of

@@ -55,17 +55,18 @@ spec fn rooming_of(hostel: Hostel, beds: [Size]) -> Rooming {
   Rooming { room_of: beds.map(bed => hostel.beds.get(bed)?.room) }
 }
 
-// A room's girls each have one of its beds, so there are no more girls than beds.
+// A room's girls each have one of its open beds, so there are no more girls than those.
 proof fn beds_limit_girls(hostel: Hostel, requests: Requests, beds: [Size], room: Size) {
   require plan.keeps_the_rules(hostel, requests, beds), room < hostel.rooms.size
   claim count_girls(hostel.pupils, rooming_of(hostel, beds).room_of, room, :any_bed)
-    <= hostel.rooms[room].beds.size
+    <= hostel.rooms[room].beds.count(bed => not hostel.beds[bed].is_closed)
   claim count_girls(hostel.pupils, rooming_of(hostel, beds).room_of, room, :low)
-    <= hostel.rooms[room].beds.count(bed => hostel.beds[bed].is_low)
+    <= hostel.rooms[room].beds.count(bed => can_meet_a_low_need(hostel, bed))
 
   room_of = rooming_of(hostel, beds).room_of
-  prove count_girls(hostel.pupils, room_of, room, :any_bed) <= hostel.rooms[room].beds.size by {
-    few_enough(hostel.pupils, room_of, room, :any_bed, beds, hostel.rooms[room].beds)
+  open = hostel.rooms[room].beds.filter(bed => not hostel.beds[bed].is_closed)
+  prove count_girls(hostel.pupils, room_of, room, :any_bed) <= open.size by {
+    few_enough(hostel.pupils, room_of, room, :any_bed, beds, open)
   }
 
   few_enough(
@@ -74,7 +75,7 @@ proof fn beds_limit_girls(hostel: Hostel, requests: Requests, beds: [Size], room
     room,
     :low,
     beds,
-    hostel.rooms[room].beds.filter(bed => hostel.beds[bed].is_low),
+    hostel.rooms[room].beds.filter(bed => can_meet_a_low_need(hostel, bed)),
   )
 }
 
@@ -102,20 +103,14 @@ proof fn few_enough(
   pigeonhole(girls, girl => beds[girl], choices)
 }
 
-proof fn a_plan_is_a_rooming(
-  hostel: Hostel,
-  requests: Requests,
-  beds: [Size],
-  rules: Rules,
-  nobody: [Size?],
-) {
+proof fn a_plan_is_a_rooming(hostel: Hostel, requests: Requests, beds: [Size], rules: Rules) {
   require plan.keeps_the_rules(hostel, requests, beds)
   require identical(rules.pupils, hostel.pupils),
     rules.shapes.size == hostel.rooms.size,
     rules.kept_from.size == beds.size
   require every number, room in hostel.rooms {
-    rules.shapes[number].beds == room.beds.size
-      and rules.shapes[number].low_beds == room.beds.count(bed => hostel.beds[bed].is_low)
+    rules.shapes[number].beds == room.beds.count(bed => not hostel.beds[bed].is_closed)
+      and rules.shapes[number].low_beds == room.beds.count(bed => can_meet_a_low_need(hostel, bed))
       and rules.shapes[number].is_ground == room.is_ground
   }
 
@@ -125,8 +120,7 @@ proof fn a_plan_is_a_rooming(
     }
   }
 
-  require nobody.size == beds.size, every place in nobody { place is none }
-  claim can_finish(rules, nobody)
+  claim can_finish(rules, fixed_rooms(hostel))
 
   whole = rooming_of(hostel, beds)
   prove every room: Size {
@@ -138,8 +132,8 @@ proof fn a_plan_is_a_rooming(
     beds_limit_girls(hostel, requests, beds, room)
   }
 
-  // So the plan's own rooms are a way to finish the empty layout.
-  prove rooming.keeps(rules, whole.room_of) and rooming.extends(whole.room_of, nobody)
+  // So the plan's own rooms are a way to finish a layout that has just the fixed girls.
+  prove rooming.keeps(rules, whole.room_of) and rooming.extends(whole.room_of, fixed_rooms(hostel))
 }
 
 // Counts those of the first `girls` who are waiting, need this kind of bed, and end up in a room
