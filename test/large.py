@@ -1,5 +1,8 @@
 #!/usr/bin/env python3
-"""Plans a large hostel with the built program, and checks what it prints against the sheets."""
+"""Plans a large hostel with the built program, and checks what it prints against the sheets.
+
+It takes the number of girls, and then "fixed" to have the matron fix some and close some beds.
+"""
 import os
 import random
 import re
@@ -30,16 +33,30 @@ for number, home in enumerate(rng.sample(sorted(beds), count)):
     }
 apart = [(name, girl["wishes"][0]) for name, girl in girls.items() if girl["wishes"] and rng.random() < 0.1]
 
+closed, fixes = set(), {}  # A fix is a room, and a bed or "".
+if sys.argv[2:] == ["fixed"]:
+    # A whole room and some single beds are closed, and an annex makes up for them.
+    closed = {place for place in beds if place[0] == "R1" or rng.random() < 0.01}
+    beds.update({(f"R{count}", str(bed + 1)): (0, "low") for bed in range(len(closed))})
+    for name, girl in girls.items():
+        place = girl["home"] if girl["home"][0] and rng.random() < 0.9 else rng.choice(sorted(beds))
+        fixed_there = [other for other, fix in fixes.items() if fix[0] == place[0]]
+        if rng.random() < 0.1 and not girl["needs"] and place not in closed and not fixed_there:
+            fixes[name] = (place[0], rng.choice([place[1], ""]))
+
 
 def write(name, heading, rows):
     with open(name, "w") as file:
         file.write(heading + "\n" + "".join(",".join(map(str, row)) + "\n" for row in rows))
 
 
-write("beds.csv", "room,bed,floor,bunk", [place + kind for place, kind in beds.items()])
+write("beds.csv", "room,bed,floor,bunk,closed", [
+    (*place, *kind, "yes" if place in closed else "") for place, kind in beds.items()
+])
 write("apart.csv", "pupil,apart from", apart)
-write("pupils.csv", "name,year,role,study,needs,wishes,room,bed", [
+write("pupils.csv", "name,year,role,study,needs,wishes,room,bed,fixed room,fixed bed", [
     (name, girl["year"], girl["role"], girl["study"], ";".join(girl["needs"]), ";".join(girl["wishes"]), *girl["home"])
+    + fixes.get(name, ("", ""))
     for name, girl in girls.items()
 ])
 command = [os.environ["PROGRAM"], "beds.csv", "pupils.csv", "apart.csv"]
@@ -54,6 +71,9 @@ for name, place in placed:
     floor, bunk = beds[place]
     assert "low" not in girls[name]["needs"] or bunk == "low", name
     assert "ground" not in girls[name]["needs"] or floor == 0, name
+    assert place not in closed, name
+    assert name not in fixes or fixes[name] in (place, (place[0], "")), name
+assert lists.count("(closed)") == len(closed)
 
 room_of = {name: place[0] for name, place in placed}
 assert all(room_of[one] != room_of[other] for one, other in apart), "a request was broken"
@@ -91,3 +111,4 @@ settled = [name for name, girl in girls.items() if girl["home"][0]]
 moved = {name for name in settled if girls[name]["home"][0] != room_of[name]}
 assert set(reported("Settled girls who change rooms")) == moved
 assert len(moved) <= len(settled) // 10, f"{len(moved)} of {len(settled)} settled girls were moved"
+assert reported("Girls fixed") == list(fixes)
