@@ -1,7 +1,12 @@
 # Notes
 
 ## Open questions
-None.
+- **Two friends who are to be kept apart may be posted as `waiting`, though they'll never share while
+  the request stands. Is that acceptable?** The ticket for the friends' section asks for `cannot share`
+  if anything in the matron's sheets stops two girls, and one of those sheets is the confidential
+  one. But girls who know their own wishes, needs and fixes could work out a request from a
+  `cannot share` with no other cause, or from a missing row. Rule 4 comes first, so the section takes
+  no notice of requests. The matron would have to tell such a pair herself.
 
 ## Rules that must always hold
 1. Every pupil has exactly one bed, and nobody shares one.
@@ -27,16 +32,26 @@ None.
 10. What a marked note says never changes the lists, and is never shown.
 11. A fixed girl is always in her fixed room and bed, or there are no lists.
 12. Nobody is ever given a closed bed.
+13. The section on friends who asked to share never changes who gets which bed.
+14. A wish that isn't returned is never posted.
 
 ## Other rules
 - A senior is a returning pupil whom the matron marks as willing, and only for newcomers in an
   earlier year than hers. So a willing girl in year 4 isn't a senior to a newcomer in year 5.
 - Two girls "would both rather be together" when each ranks the other above everyone in her own room.
   The other mutual wishes that weren't met are listed after those pairs.
-- Only the bed lists are posted. The report shows wishes, so it's for the matron.
+- Only the bed lists are posted. The report shows more of the wishes, so it's for the matron.
+- The bed lists end with "Friends who asked to share", unless it would be empty. It has a row for each
+  two girls who would both rather be together, and gives no reason and no ranks. The girl who's
+  earlier in the pupils' sheet comes first, and the rows are in that order, by her and then her friend.
+- Such a row says `cannot share` if no room has two open beds that meet those two girls' own needs and
+  fixes, and otherwise `waiting`. Full rooms, other girls' fixes, seniors and the allowance of moves
+  don't count.
 - Girls who are kept apart are in different rooms, which may be next door to each other.
 - If two girls wish for each other and are also to be kept apart, the request wins, and the report
-  leaves the pair out, so that nobody is prompted to put them together.
+  leaves the pair out, so that nobody is prompted to put them together. The wall treats them as it
+  would with no request, so it can have more pairs than the report, and the two mustn't be shown
+  side by side.
 - One in ten of the settled girls may be moved, or two if that's more. The matron can choose another
   number. A fix, a closed bed, a need, a request or a senior for a newcomer can take it higher.
 - After fixes, closed beds, needs and requests, the order is: a senior for as many newcomers as
@@ -57,7 +72,7 @@ None.
   but for the fixes, it counts the girls who aren't fixed and the beds that are left for them. If any
   girl is fixed, it says that a fixed place may be the cause.
 - The report always ends with the fixed girls, in the order of the pupils' sheet, or with `none`. The
-  posted lists don't show who's fixed.
+  posted lists don't say who's fixed, though a fix can be the cause of a `cannot share`.
 - A mutual wish counts three times as much as one that isn't returned.
 - A girl isn't left alone in a shared room without a reason. A room is shared if it has two or more
   open beds.
