@@ -1,6 +1,5 @@
-// What the matron has to be told about a plan. This is worked out from the finished plan, and not
-// from the search's own bookkeeping.
-import ./apart { Requests }
+// What the matron and the girls have to be told about a plan. This is worked out from the finished
+// plan, and not from the search's own bookkeeping. The bed lists use it, so it's given no requests.
 import ./plan { Plan }
 
 pub spec fn is_looked_after(plan: Plan, girl: Int) -> Bool {
@@ -72,40 +71,30 @@ spec fn ranks_above_her_roommates(plan: Plan, girl: Int, friend: Int) -> Bool {
   }
 }
 
-pub spec fn would_both_rather(plan: Plan, requests: Requests, girl: Size, friend: Size) -> Bool {
-  ranks_above_her_roommates(plan, girl, friend)
-    and ranks_above_her_roommates(plan, friend, girl)
-    and not requests.pairs.has((girl, friend))
-    and not requests.pairs.has((friend, girl))
+pub spec fn would_both_rather(plan: Plan, girl: Size, friend: Size) -> Bool {
+  ranks_above_her_roommates(plan, girl, friend) and ranks_above_her_roommates(plan, friend, girl)
 }
 
 // Returns each two girls who rank one another above everyone in their own rooms.
-pub fn rather_together(plan: Plan, requests: Requests) -> List<(Size, Size)> {
+pub fn rather_together(plan: Plan) -> List<(Size, Size)> {
   claim every pair in result { pair.0 < pair.1 < plan.beds.size }
   claim every girl in 0..plan.beds.size {
     every friend in 0..plan.beds.size {
-      result.has((girl, friend))
-        == (girl < friend and would_both_rather(plan, requests, girl, friend))
+      result.has((girl, friend)) == (girl < friend and would_both_rather(plan, girl, friend))
     }
   }
 
-  parted_friends(plan, requests).filter(
+  parted_friends(plan).filter(
     ((girl, friend)) => would_rather(plan, girl, friend) and would_rather(plan, friend, girl)
   )
 }
 
-// Returns each two girls who wished for one another but are in different rooms. Those who are kept
-// apart are left out, or the matron might be moved to put them together.
-pub fn parted_friends(plan: Plan, requests: Requests) -> List<(Size, Size)> {
-  claim every pair in result {
-    pair.0 < pair.1 < plan.beds.size
-      and not requests.pairs.has(pair)
-      and not requests.pairs.has((pair.1, pair.0))
-  }
-
+// Returns each two girls who wished for one another but are in different rooms.
+pub fn parted_friends(plan: Plan) -> List<(Size, Size)> {
+  claim every pair in result { pair.0 < pair.1 < plan.beds.size }
   claim every girl in 0..plan.beds.size {
     every friend in 0..plan.beds.size {
-      result.has((girl, friend)) == (girl < friend and are_parted(plan, requests, girl, friend))
+      result.has((girl, friend)) == (girl < friend and are_parted(plan, girl, friend))
     }
   }
 
@@ -113,7 +102,7 @@ pub fn parted_friends(plan: Plan, requests: Requests) -> List<(Size, Size)> {
   for girl in 0..plan.beds.size {
     invariant every a in 0..plan.beds.size {
       every b in 0..plan.beds.size {
-        pairs.has((a, b)) == (a < girl and a < b and are_parted(plan, requests, a, b))
+        pairs.has((a, b)) == (a < girl and a < b and are_parted(plan, a, b))
       }
     }
 
@@ -121,24 +110,21 @@ pub fn parted_friends(plan: Plan, requests: Requests) -> List<(Size, Size)> {
       invariant every a in 0..plan.beds.size {
         every b in 0..plan.beds.size {
           pairs.has((a, b))
-            == ((a < girl or (a == girl and b < friend))
-              and a < b
-              and are_parted(plan, requests, a, b))
+            == ((a < girl or (a == girl and b < friend)) and a < b and are_parted(plan, a, b))
         }
       }
 
-      if are_parted(plan, requests, girl, friend) { pairs.push((girl, friend)) }
+      if are_parted(plan, girl, friend) { pairs.push((girl, friend)) }
     }
   }
 
   pairs
 }
 
-fn are_parted(plan: Plan, requests: Requests, girl: Size, friend: Size) -> Bool {
+fn are_parted(plan: Plan, girl: Size, friend: Size) -> Bool {
   plan.hostel.pupils[girl].wishes.has(friend)
     and plan.hostel.pupils[friend].wishes.has(girl)
     and plan.room_of(girl) != plan.room_of(friend)
-    and not requests.separates(girl, friend)
 }
 
 fn would_rather(plan: Plan, girl: Size, friend: Size) -> Bool {

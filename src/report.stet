@@ -45,11 +45,17 @@ spec fn is_row_for(row: [Text], plan: Plan, girl: Size, friend: Size) -> Bool {
       == "and {plan.hostel.pupils[friend].name} ({plan.hostel.rooms[plan.room_of(friend)].name})"
 }
 
+spec fn is_keen_pair(plan: Plan, requests: Requests, girl: Size, friend: Size) -> Bool {
+  findings.would_both_rather(plan, girl, friend)
+    and not requests.pairs.has((girl, friend))
+    and not requests.pairs.has((friend, girl))
+}
+
 fn keen_pairs(plan: Plan, requests: Requests) -> List<List<Text>> {
   // Every two girls who would both rather be together have a row, and no others do.
   claim every friend in 0..plan.beds.size {
     every girl in 0..friend {
-      if findings.would_both_rather(plan, requests, girl, friend) {
+      if is_keen_pair(plan, requests, girl, friend) {
         any row in result { is_row_for(row, plan, girl, friend) }
       }
     }
@@ -58,13 +64,12 @@ fn keen_pairs(plan: Plan, requests: Requests) -> List<List<Text>> {
   claim every row in result {
     any friend in 0..plan.beds.size {
       any girl in 0..friend {
-        is_row_for(row, plan, girl, friend)
-          and findings.would_both_rather(plan, requests, girl, friend)
+        is_row_for(row, plan, girl, friend) and is_keen_pair(plan, requests, girl, friend)
       }
     }
   }
 
-  pair_rows(plan, findings.rather_together(plan, requests))
+  pair_rows(plan, not_kept_apart(findings.rather_together(plan), requests))
 }
 
 fn other_pairs(plan: Plan, requests: Requests) -> List<List<Text>> {
@@ -79,8 +84,14 @@ fn other_pairs(plan: Plan, requests: Requests) -> List<List<Text>> {
     }
   }
 
-  keen = Set.of(findings.rather_together(plan, requests))
-  pair_rows(plan, findings.parted_friends(plan, requests).filter(pair => not keen.has(pair)))
+  keen = Set.of(findings.rather_together(plan))
+  others = findings.parted_friends(plan).filter(pair => not keen.has(pair))
+  pair_rows(plan, not_kept_apart(others, requests))
+}
+
+// Those who are kept apart are left out, or the matron might be moved to put them together.
+fn not_kept_apart(pairs: [(Size, Size)], requests: Requests) -> List<(Size, Size)> {
+  pairs.filter(((girl, friend)) => not requests.separates(girl, friend))
 }
 
 fn pair_rows(plan: Plan, pairs: [(Size, Size)]) -> List<List<Text>> {
