@@ -1,9 +1,9 @@
 // The report, which is for the matron alone because it shows the girls' wishes. It gives no reason
 // for a move, since the reason may be a request to be kept apart.
-import unicode
 import ./apart { Requests }
 import ./findings
 import ./plan { Plan }
+import ./sections { is_row_for, pair_rows, section }
 
 const no_senior_title = "Rooms with newcomers who have no senior"
 const pairs_title = "Pairs who would both rather be together"
@@ -35,14 +35,6 @@ fn wishes_met(plan: Plan) -> Text {
   }
 
   "Girls with someone they wished for: {with_a_wish} of {wishing} ({with_first_wish} with their first wish)"
-}
-
-spec fn is_row_for(row: [Text], plan: Plan, girl: Size, friend: Size) -> Bool {
-  girl < friend < plan.beds.size
-    and row.size == 2
-    and row[0] == "{plan.hostel.pupils[girl].name} ({plan.hostel.rooms[plan.room_of(girl)].name})"
-    and row[1]
-      == "and {plan.hostel.pupils[friend].name} ({plan.hostel.rooms[plan.room_of(friend)].name})"
 }
 
 spec fn is_keen_pair(plan: Plan, requests: Requests, girl: Size, friend: Size) -> Bool {
@@ -92,31 +84,6 @@ fn other_pairs(plan: Plan, requests: Requests) -> List<List<Text>> {
 // Those who are kept apart are left out, or the matron might be moved to put them together.
 fn not_kept_apart(pairs: [(Size, Size)], requests: Requests) -> List<(Size, Size)> {
   pairs.filter(((girl, friend)) => not requests.separates(girl, friend))
-}
-
-fn pair_rows(plan: Plan, pairs: [(Size, Size)]) -> List<List<Text>> {
-  proved require every pair in pairs { pair.0 < pair.1 < plan.beds.size }
-  claim result.size == pairs.size
-  claim every at, pair in pairs { is_row_for(result[at], plan, pair.0, pair.1) }
-
-  pairs.map(((girl, friend)) => [with_room(plan, girl), "and {with_room(plan, friend)}"])
-}
-
-fn with_room(plan: Plan, girl: Size) -> Text {
-  "{plan.hostel.pupils[girl].name} ({plan.hostel.rooms[plan.room_of(girl)].name})"
-}
-
-fn section(title: Str, rows: [List<Text>]) -> Text {
-  claim if not rows.is_empty() {
-    result.bytes
-      == "\n{title}: {rows.size}\n".bytes
-        + unicode.format_table(rows, []).lines().flat_map(line => "  {line}\n".bytes)
-  }
-
-  if rows.is_empty() { return "\n{title}: none\n" }
-  var text = "\n{title}: {rows.size}\n"
-  for line in unicode.format_table(rows, []).lines() { text.add("  {line}\n") }
-  text
 }
 
 spec fn lacks_a_senior(plan: Plan, girl: Size) -> Bool {
