@@ -2,7 +2,7 @@
 // spec, and shares only the table of points with the planner.
 import random
 import ./apart { Requests }
-import ./hostel { Hostel }
+import ./hostel { Building, Hostel, Pupil }
 import ./points { Cost, Flaws }
 import ./samples { hostel_of, requests_of }
 
@@ -145,6 +145,16 @@ fn Case.add_plans(self, edit beds: List<Size>, edit by_rooms: Map<List<Size>, Li
     @add_plans(edit beds, edit by_rooms)
     _ = beds.pop()
   }
+}
+
+// Whether some plan has these two in one room, once the other girls and the requests are gone.
+pub fn Case.could_share(self, girl: Size, friend: Size) -> Bool {
+  var building = Building()
+  for room in @hostel.rooms { building.add_room(room.name, room.is_ground) }
+  for bed in @hostel.beds { building.add_bed(bed) }
+  hostel = Hostel(building, [girl, friend].map(it => Pupil { ..@hostel.pupils[it], wishes: [] }))
+  alone = Case { requests: requests_of(hostel, []), hostel }
+  alone.every_plan().any(beds => @hostel.beds[beds[0]].room == @hostel.beds[beds[1]].room)
 }
 
 pub fn Case.is_fixed(self, bed: Size) -> Bool { @hostel.pupils.any(pupil => pupil.fix?.bed == bed) }
