@@ -39,6 +39,9 @@ const lists = """
     bed 2  high  Asha   year 4, senior
     bed 3  low   Neema  year 1, new
 
+  Friends who asked to share: 1
+    Asha (Simba)  and Rehema (Tembo)  waiting
+
   """
 
 const matrons_report = """
@@ -395,7 +398,7 @@ test "a request between two girls who are fixed in one room is a mistake" with s
 }
 
 // What's printed for the four beds. `changes` has the sections of the report that aren't empty.
-fn printed(tembo: [Text], twiga: [Text], changes: [Text]) -> CommandResult {
+fn printed(tembo: [Text], twiga: [Text], changes: [Text], friends: Str = "") -> CommandResult {
   var report = copy uneventful_report
   for change in changes {
     title = change.cut(':').0
@@ -406,7 +409,7 @@ fn printed(tembo: [Text], twiga: [Text], changes: [Text]) -> CommandResult {
 
   CommandResult {
     stdout: "BED LISTS\n\nRoom Tembo (ground floor)\n  bed 1  low   {tembo[0]}\n  bed 2  high  {tembo[1]}\n"
-      + "\nRoom Twiga\n  bed 1  low   {twiga[0]}\n  bed 2  high  {twiga[1]}\n\n{report}",
+      + "\nRoom Twiga\n  bed 1  low   {twiga[0]}\n  bed 2  high  {twiga[1]}\n{friends}\n{report}",
   }
 }
 
@@ -426,6 +429,7 @@ test "friends who are fixed in different rooms stay there, and are reported" wit
         "Pairs who would both rather be together: 1\n  Asha Juma (Tembo)  and Pendo Shayo (Twiga)",
         "Girls fixed by the matron: 2\n  Asha Juma    in Tembo\n  Pendo Shayo  in Twiga",
       ],
+      "\nFriends who asked to share: 1\n  Asha Juma (Tembo)  and Pendo Shayo (Twiga)  cannot share\n",
     )
   })
 }

@@ -147,6 +147,12 @@ fn Case.add_plans(self, edit beds: List<Size>, edit by_rooms: Map<List<Size>, Li
   }
 }
 
+pub fn Case.ranks_above_roommates(self, rooms: [Size], girl: Size, friend: Size) -> Bool {
+  wishes = @hostel.pupils[girl].wishes
+  rank = wishes.find(friend) else return false
+  wishes[..rank + 1].all(wish => rooms[wish] != rooms[girl])
+}
+
 // Whether some plan has these two in one room, once the other girls and the requests are gone.
 pub fn Case.could_share(self, girl: Size, friend: Size) -> Bool {
   var building = Building()

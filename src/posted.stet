@@ -1,19 +1,25 @@
-// The bed lists, which go up on the wall. They show no wishes, needs or moves. Nothing here is
-// given the requests to be kept apart, and it has to stay that way.
+// The bed lists, which go up on the wall. They show no needs or moves, and no wishes but those of
+// friends who would both rather be together. Nothing here is given the requests to be kept apart,
+// and it has to stay that way.
 import unicode
 import ./findings
 import ./hostel { Room }
 import ./plan { Plan }
+import ./sections { pair_rows, section }
+import ./sharing
+
+const friends_title = "Friends who asked to share"
 
 pub fn bed_lists(plan: Plan) -> Text uses nothing {
-  // Each room's list is printed once, and nothing else is.
+  // Each room's list is printed once, then the friends, and nothing else is.
   claim result.bytes
     == "BED LISTS\n".bytes
       + range_list(0, plan.hostel.rooms.size).flat_map(room => room_list(plan, room).bytes)
+      + friends_section(plan).bytes
 
   var text = "BED LISTS\n"
   for room in 0..plan.hostel.rooms.size { text.add(room_list(plan, room)) }
-  text
+  text + friends_section(plan)
 }
 
 fn room_list(plan: Plan, room: Size) -> Text {
@@ -82,4 +88,26 @@ fn bed_line(plan: Plan, number: Size) -> List<Text> {
   }
 
   place + [pupil.name, "year {pupil.year}{role}"]
+}
+
+fn friends_section(plan: Plan) -> Text {
+  rows = friend_rows(plan)
+  if rows.is_empty() { "" } else { section(friends_title, rows) }
+}
+
+// Two friends who are kept apart get the row that they'd have with no request. They know their own
+// wishes and needs, so a missing row or a "cannot share" would tell them that there is one.
+fn friend_rows(plan: Plan) -> List<List<Text>> {
+  pairs = findings.rather_together(plan)
+  names = pair_rows(plan, pairs)
+  List.filled_by(pairs.size, at => names[at] + [standing(plan, pairs[at].0, pairs[at].1)])
+}
+
+fn standing(plan: Plan, girl: Size, friend: Size) -> Text {
+  pupils = plan.hostel.pupils
+  if sharing.can_share(plan.hostel, pupils[girl], pupils[friend]) {
+    "waiting"
+  } else {
+    "cannot share"
+  }
 }

@@ -1,11 +1,12 @@
 import random
 import ./beds_sheet
-import ./model { Variety }
+import ./model { Case, Variety }
 import ./plan as plans
 import ./pupils_sheet
 import ./samples { beds_text, pupils_text, requests_of }
 
-// Reads the lists as a girl would: each bed's line, with the room that it's under.
+// Reads the lists as a girl would: each line, with the room or the friends' heading that it's
+// under.
 fn read_back(lists: Str) -> List<Text> {
   var room = "", lines = List<Text>()
   for line in lists.lines()[1..] {
@@ -13,6 +14,7 @@ fn read_back(lists: Str) -> List<Text> {
     match words {
       [] => {}
       ["Room", name, ..] => room = name
+      ["Friends", ..] => room = line
       else => lines.push("{room} {words.join(" ")}")
     }
   }
@@ -43,11 +45,28 @@ fn expected_lines(plan: Plan) -> List<Text> {
   })
 }
 
-test "the lists show every bed once, with its girl, and nothing more" {
-  case = each(Variety.small, Variety.matrons).case(each(0..100))
+// It never looks at the requests, which many of the cases have.
+fn expected_friends(case: Case, beds: [Size]) -> List<Text> {
+  rooms = beds.map(bed => case.hostel.beds[bed].room)
+  var rows = List<Text>()
+  for girl in 0..rooms.size {
+    for friend in girl + 1..rooms.size {
+      if case.ranks_above_roommates(rooms, girl, friend)
+          and case.ranks_above_roommates(rooms, friend, girl) {
+        ending = if case.could_share(girl, friend) { "waiting" } else { "cannot share" }
+        rows.push("G{girl} (R{rooms[girl]}) and G{friend} (R{rooms[friend]}) {ending}")
+      }
+    }
+  }
+
+  rows.map(row => "Friends who asked to share: {rows.size} {row}")
+}
+
+test "the lists show every bed once, with its girl, then the parted friends, and nothing more" {
+  case = each(Variety.all).case(each(0..100))
   for beds in case.every_plan().first_items(20) {
     plan = plans.approve(case.hostel, case.requests, beds) else panic("the model allows it")
-    expect read_back(bed_lists(plan)) == expected_lines(plan)
+    expect read_back(bed_lists(plan)) == expected_lines(plan) + expected_friends(case, beds)
   }
 }
 

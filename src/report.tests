@@ -84,19 +84,13 @@ fn expected_rooms(case: Case, rooms: [Size]) -> List<Text> {
   rows
 }
 
-fn ranks_above_roommates(case: Case, rooms: [Size], girl: Size, friend: Size) -> Bool {
-  wishes = case.hostel.pupils[girl].wishes
-  rank = wishes.find(friend) else return false
-  wishes[..rank + 1].all(wish => rooms[wish] != rooms[girl])
-}
-
 fn expected_pairs(case: Case, rooms: [Size]) -> List<Text> {
   var rows = List<Text>()
   for girl in 0..rooms.size {
     for friend in girl + 1..rooms.size {
       if case.requests.pairs.has_any(Set.of([(girl, friend), (friend, girl)])) { continue }
-      if ranks_above_roommates(case, rooms, girl, friend)
-          and ranks_above_roommates(case, rooms, friend, girl) {
+      if case.ranks_above_roommates(rooms, girl, friend)
+          and case.ranks_above_roommates(rooms, friend, girl) {
         rows.push("G{girl} (R{rooms[girl]}) and G{friend} (R{rooms[friend]})")
       }
     }
