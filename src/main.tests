@@ -421,16 +421,17 @@ test "friends who are fixed in different rooms stay there, and are reported" wit
     "Saida Ally,2,,,,,Twiga,2,",
   ]
   with_tool(() => {
-    expect run_fixed(rows, headings: with_fixes.trim_suffix(",fixed bed")) == printed(
-      ["Asha Juma    year 2", "Imani Ngowi  year 2"],
-      ["Pendo Shayo  year 2", "Saida Ally   year 2"],
-      [
-        "Girls with someone they wished for: 0 of 2 (0 with their first wish)",
-        "Pairs who would both rather be together: 1\n  Asha Juma (Tembo)  and Pendo Shayo (Twiga)",
-        "Girls fixed by the matron: 2\n  Asha Juma    in Tembo\n  Pendo Shayo  in Twiga",
-      ],
-      "\nFriends who asked to share: 1\n  Asha Juma (Tembo)  and Pendo Shayo (Twiga)  cannot share\n",
-    )
+    expect run_fixed(rows, headings: with_fixes.trim_suffix(",fixed bed"))
+      == printed(
+        ["Asha Juma    year 2", "Imani Ngowi  year 2"],
+        ["Pendo Shayo  year 2", "Saida Ally   year 2"],
+        [
+          "Girls with someone they wished for: 0 of 2 (0 with their first wish)",
+          "Pairs who would both rather be together: 1\n  Asha Juma (Tembo)  and Pendo Shayo (Twiga)",
+          "Girls fixed by the matron: 2\n  Asha Juma    in Tembo\n  Pendo Shayo  in Twiga",
+        ],
+        friends_section(["{asha_and_pendo}  cannot share"]),
+      )
   })
 }
 
@@ -512,5 +513,182 @@ test "if there's no plan, the message counts only open beds" with scenarios {
   with_tool(() => {
     expect run_with("beds", three_beds.replace("bunk", "bunk,closed").replace("high", "high,yes"))
       == no_lists("3 girls need a bed, but the hostel has 2 such beds")
+  })
+}
+
+fn friends_section(rows: [Text]) -> Text {
+  "\nFriends who asked to share: {rows.size}\n  {rows.join("\n  ")}\n"
+}
+
+// Asha and Imani are settled in Tembo, and Pendo and Saida in Twiga.
+const settled_tembo: List<Text> = ["Asha Juma    year 2", "Imani Ngowi  year 2"]
+const settled_twiga: List<Text> = ["Pendo Shayo  year 2", "Saida Ally   year 2"]
+const asha_and_pendo = "Asha Juma (Tembo)  and Pendo Shayo (Twiga)"
+
+test "parted friends are posted as waiting, and a wish that isn't returned is left out"
+    with scenarios {
+  rows: List<Text> = [
+    "Asha Juma,2,,,,Pendo Shayo,Tembo,1,,",
+    "Imani Ngowi,2,,,,,Tembo,2,,",
+    "Pendo Shayo,2,,,,Asha Juma,Twiga,1,,",
+    "Saida Ally,2,,,,Imani Ngowi,Twiga,2,,",
+  ]
+  expected = printed(
+    settled_tembo,
+    settled_twiga,
+    [
+      "Girls with someone they wished for: 0 of 3 (0 with their first wish)",
+      "Pairs who would both rather be together: 1\n  {asha_and_pendo}",
+    ],
+    friends_section(["{asha_and_pendo}  waiting"]),
+  )
+  with_tool(() => {
+    expect run_fixed(rows, "--moves 0 --post wall") == expected
+    expect read_file("wall") == expected.stdout.cut_text("\nREPORT").0
+  })
+}
+
+test "friends cannot share if one is fixed upstairs and the other needs the ground floor"
+    with scenarios {
+  rows: List<Text> = [
+    "Asha Juma,2,,,ground,Pendo Shayo,Tembo,1,,",
+    "Imani Ngowi,2,,,,Saida Ally,Tembo,2,,",
+    "Pendo Shayo,2,,,,Asha Juma,Twiga,1,Twiga,",
+    "Saida Ally,2,,,,Imani Ngowi,Twiga,2,,",
+  ]
+  first = "Asha Juma (Tembo)    and Pendo Shayo (Twiga)"
+  second = "Imani Ngowi (Tembo)  and Saida Ally (Twiga)"
+  with_tool(() => {
+    expect run_fixed(rows, "--moves 0")
+      == printed(
+        settled_tembo,
+        settled_twiga,
+        [
+          "Girls with someone they wished for: 0 of 4 (0 with their first wish)",
+          "Pairs who would both rather be together: 2\n  {first}\n  {second}",
+          "Girls fixed by the matron: 1\n  Pendo Shayo  in Twiga",
+        ],
+        friends_section(["{first}  cannot share", "{second}   waiting"]),
+      )
+  })
+}
+
+test "friends who both need a low bunk cannot share unless a room has two that are open"
+    with scenarios {
+  (closed, occupant, ending) = each(("yes", "(closed)", "cannot share"), ("", "-", "waiting"))
+  building = """
+    room,floor,bed,bunk,closed
+    Tembo,ground,1,low,
+    Tembo,ground,2,high,
+    Tembo,ground,3,low,{closed}
+    Twiga,1,1,low,
+    Twiga,1,2,high,
+    """
+  roll = """
+    {with_fixes}
+    Asha Juma,2,,,low,Pendo Shayo,Tembo,1,,
+    Imani Ngowi,2,,,,,Tembo,2,,
+    Pendo Shayo,2,,,low,Asha Juma,Twiga,1,,
+    Saida Ally,2,,,,,Twiga,2,,
+    """
+  with_tool(() => {
+    write_file("beds", building)
+    write_file("pupils", roll)
+    expect run_command("beds pupils apart --moves 0")
+      == printed(
+        [settled_tembo[0], "{settled_tembo[1]}\n  bed 3  low   {occupant}"],
+        settled_twiga,
+        [
+          "Girls with someone they wished for: 0 of 2 (0 with their first wish)",
+          "Pairs who would both rather be together: 1\n  {asha_and_pendo}",
+        ],
+        friends_section(["{asha_and_pendo}  {ending}"]),
+      )
+  })
+}
+
+test "friends cannot share if one is fixed in the only bed there that suits the other"
+    with scenarios {
+  rows: List<Text> = [
+    "Asha Juma,2,,,,Pendo Shayo,Tembo,1,Tembo,1",
+    "Imani Ngowi,2,,,,,Tembo,2,,",
+    "Pendo Shayo,2,,,low,Asha Juma,Twiga,1,,",
+    "Saida Ally,2,,,,,Twiga,2,,",
+  ]
+  with_tool(() => {
+    expect run_fixed(rows, "--moves 0")
+      == printed(
+        settled_tembo,
+        settled_twiga,
+        [
+          "Girls with someone they wished for: 0 of 2 (0 with their first wish)",
+          "Pairs who would both rather be together: 1\n  {asha_and_pendo}",
+          "Girls fixed by the matron: 1\n  Asha Juma  in Tembo, bed 1",
+        ],
+        friends_section(["{asha_and_pendo}  cannot share"]),
+      )
+  })
+}
+
+test "another girl's fix leaves friends waiting, and their rows follow the sheet" with scenarios {
+  rows: List<Text> = [
+    "Saida Ally,2,,,,Asha Juma,Twiga,2,,",
+    "Asha Juma,2,,,,Pendo Shayo;Saida Ally,Tembo,1,Tembo,",
+    "Imani Ngowi,2,,,,,Tembo,2,Tembo,",
+    "Pendo Shayo,2,,,,Asha Juma,Twiga,1,,",
+  ]
+  first = "Saida Ally (Twiga)  and Asha Juma (Tembo)"
+  second = "Asha Juma (Tembo)   and Pendo Shayo (Twiga)"
+  with_tool(() => {
+    expect run_fixed(rows)
+      == printed(
+        settled_tembo,
+        settled_twiga,
+        [
+          "Girls with someone they wished for: 0 of 3 (0 with their first wish)",
+          "Pairs who would both rather be together: 2\n  {first}\n  {second}",
+          "Girls fixed by the matron: 2\n  Asha Juma    in Tembo\n  Imani Ngowi  in Tembo",
+        ],
+        friends_section(["{first}    waiting", "{second}  waiting"]),
+      )
+  })
+}
+
+test "the section is left out if a friend has a higher wish in her room" with scenarios {
+  rows: List<Text> = [
+    "Asha Juma,2,,,,Imani Ngowi;Pendo Shayo,Tembo,1,,",
+    "Imani Ngowi,2,,,,,Tembo,2,,",
+    "Pendo Shayo,2,,,,Asha Juma,Twiga,1,,",
+    "Saida Ally,2,,,,Imani Ngowi,Twiga,2,,",
+  ]
+  with_tool(() => {
+    expect run_fixed(rows, "--moves 0") == printed(settled_tembo, settled_twiga, [
+      "Girls with someone they wished for: 1 of 3 (1 with their first wish)",
+      "Other mutual wishes not met, where one has a higher wish: 1\n  {asha_and_pendo}",
+    ])
+  })
+}
+
+test "friends who are kept apart are posted as if they weren't, and still aren't reported"
+    with scenarios {
+  request = each("Asha Juma,Pendo Shayo", "Pendo Shayo,Asha Juma")
+  (needs, ending) = each(("", "waiting"), ("low", "cannot share"))
+  rows: List<Text> = [
+    "Asha Juma,2,,,{needs},Pendo Shayo,Tembo,1,,",
+    "Imani Ngowi,2,,,,,Tembo,2,,",
+    "Pendo Shayo,2,,,{needs},Asha Juma,Twiga,1,,",
+    "Saida Ally,2,,,,,Twiga,2,,",
+  ]
+  with_tool(() => {
+    expect run_fixed(rows, "--moves 0 --post without").exit_code == 0
+    write_file("apart", "pupil,apart from\n{request}\n")
+    expect run_fixed(rows, "--moves 0 --post wall")
+      == printed(
+        settled_tembo,
+        settled_twiga,
+        ["Girls with someone they wished for: 0 of 2 (0 with their first wish)"],
+        friends_section(["{asha_and_pendo}  {ending}"]),
+      )
+    expect read_file("wall") == read_file("without")
   })
 }
