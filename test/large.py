@@ -107,6 +107,35 @@ assert {frozenset(pair) for pair in zip(pairs[::2], pairs[1::2])} == {
     if would_rather(name, friend) and would_rather(friend, name)
 } - {frozenset(pair) for pair in apart}
 
+
+def beds_for(name):
+    needs = girls[name]["needs"]
+    return [
+        place
+        for place, (floor, bunk) in beds.items()
+        if place not in closed
+        and ("low" not in needs or bunk == "low")
+        and ("ground" not in needs or floor == 0)
+        and (name not in fixes or fixes[name] in (place, (place[0], "")))
+    ]
+
+
+def standing(name, friend):
+    hers, others = beds_for(name), beds_for(friend)
+    return "waiting" if any(a != b and a[0] == b[0] for a in hers for b in others) else "cannot share"
+
+
+# The wall has those who are kept apart too, as if they weren't.
+friends = [
+    f"{name} ({room_of[name]}) and {friend} ({room_of[friend]}) {standing(name, friend)}"
+    for at, name in enumerate(girls)
+    for friend in list(girls)[at + 1 :]
+    if would_rather(name, friend) and would_rather(friend, name)
+]
+heading, *rows = lists.strip().split("\n\n")[-1].split("\n")
+assert heading == f"Friends who asked to share: {len(friends)}"
+assert [" ".join(row.split()) for row in rows] == friends
+
 settled = [name for name, girl in girls.items() if girl["home"][0]]
 moved = {name for name in settled if girls[name]["home"][0] != room_of[name]}
 assert set(reported("Settled girls who change rooms")) == moved
