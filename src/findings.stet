@@ -106,16 +106,9 @@ pub fn parted_friends(plan: Plan) -> List<(Size, Size)> {
       }
     }
 
-    for friend in girl + 1..plan.beds.size {
-      invariant every a in 0..plan.beds.size {
-        every b in 0..plan.beds.size {
-          pairs.has((a, b))
-            == ((a < girl or (a == girl and b < friend)) and a < b and are_parted(plan, a, b))
-        }
-      }
-
-      if are_parted(plan, girl, friend) { pairs.push((girl, friend)) }
-    }
+    wishes = plan.hostel.pupils[girl].wishes
+    friends = wishes.filter(friend => girl < friend and are_parted(plan, girl, friend))
+    pairs.extend(friends.sorted().map(friend => (girl, friend)))
   }
 
   pairs
