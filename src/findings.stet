@@ -106,12 +106,23 @@ pub fn parted_friends(plan: Plan) -> List<(Size, Size)> {
       }
     }
 
-    wishes = plan.hostel.pupils[girl].wishes
-    friends = wishes.filter(friend => girl < friend and are_parted(plan, girl, friend))
-    pairs.extend(friends.sorted().map(friend => (girl, friend)))
+    pairs.extend(pairs_led_by(plan, girl))
   }
 
   pairs
+}
+
+// Returns the pairs of parted friends in which she's the earlier, in the order of the sheet.
+fn pairs_led_by(plan: Plan, girl: Size) -> List<(Size, Size)> {
+  require girl < plan.beds.size
+  claim every pair in result { pair.0 == girl and girl < pair.1 < plan.beds.size }
+  claim every friend in 0..plan.beds.size {
+    result.has((girl, friend)) == (girl < friend and are_parted(plan, girl, friend))
+  }
+
+  wishes = plan.hostel.pupils[girl].wishes
+  friends = wishes.filter(friend => girl < friend and are_parted(plan, girl, friend)).sorted()
+  friends.map(friend => (girl, friend))
 }
 
 fn are_parted(plan: Plan, girl: Size, friend: Size) -> Bool {

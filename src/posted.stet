@@ -5,7 +5,7 @@ import unicode
 import ./findings
 import ./hostel { Room }
 import ./plan { Plan }
-import ./sections { pair_rows, section }
+import ./sections { is_row_for, pair_rows, section }
 import ./sharing
 
 const friends_title = "Friends who asked to share"
@@ -91,19 +91,75 @@ fn bed_line(plan: Plan, number: Size) -> List<Text> {
 }
 
 fn friends_section(plan: Plan) -> Text {
+  claim result
+    == if friend_rows(plan).is_empty() { "" } else { section(friends_title, friend_rows(plan)) }
+
   rows = friend_rows(plan)
   if rows.is_empty() { "" } else { section(friends_title, rows) }
+}
+
+spec fn is_friends_row(row: [Text], plan: Plan, girl: Size, friend: Size) -> Bool {
+  row.size == 3
+    and is_row_for(row[..2], plan, girl, friend)
+    and if sharing.has_a_room_for(
+      plan.hostel,
+      plan.hostel.pupils[girl],
+      plan.hostel.pupils[friend],
+    ) {
+      row[2] == "waiting"
+    } else {
+      row[2] == "cannot share"
+    }
 }
 
 // Two friends who are kept apart get the row that they'd have with no request. They know their own
 // wishes and needs, so a missing row or a "cannot share" would tell them that there is one.
 fn friend_rows(plan: Plan) -> List<List<Text>> {
+  // Every two girls who would both rather be together have a row, and no others do.
+  claim every friend in 0..plan.beds.size {
+    every girl in 0..friend {
+      if findings.would_both_rather(plan, girl, friend) {
+        any row in result { is_friends_row(row, plan, girl, friend) }
+      }
+    }
+  }
+
+  claim every row in result {
+    any friend in 0..plan.beds.size {
+      any girl in 0..friend {
+        is_friends_row(row, plan, girl, friend) and findings.would_both_rather(plan, girl, friend)
+      }
+    }
+  }
+
+  // No girl is shown to have wished for one who didn't wish for her.
+  claim every row in result {
+    any friend in 0..plan.beds.size {
+      any girl in 0..friend {
+        is_friends_row(row, plan, girl, friend)
+          and plan.hostel.pupils[girl].wishes.has(friend)
+          and plan.hostel.pupils[friend].wishes.has(girl)
+      }
+    }
+  }
+
   pairs = findings.rather_together(plan)
   names = pair_rows(plan, pairs)
-  List.filled_by(pairs.size, at => names[at] + [standing(plan, pairs[at].0, pairs[at].1)])
+  rows = List.filled_by(pairs.size, at => names[at] + [standing(plan, pairs[at].0, pairs[at].1)])
+  prove every at, pair in pairs { is_friends_row(rows[at], plan, pair.0, pair.1) }
+  rows
 }
 
 fn standing(plan: Plan, girl: Size, friend: Size) -> Text {
+  require girl < friend < plan.beds.size
+
+  // Two girls are never told to stop hoping if any plan for these sheets could put them together.
+  claim every other: Plan {
+    if other.hostel == plan.hostel and other.room_of(girl) == other.room_of(friend) {
+      result == "waiting"
+    }
+  }
+
   pupils = plan.hostel.pupils
   if sharing.can_share(plan.hostel, pupils[girl], pupils[friend]) {
     "waiting"
