@@ -62,3 +62,59 @@ Each of these was seen. All are deliberate or already known, but each could hurt
    has two. If nobody is fixed, the other girls can tell that a need is the cause.
 6. **The search can give up on 22 requests.** With 22 separate pairs, and dormitories of 45 and 21 beds,
    no plan exists, but the matron is told that "there may be one". It never gave up where one did exist.
+
+## 2027-01-09, at 5c309ac
+A second look at the same code, where the review above didn't go.
+
+### What was tried
+- 160 hostels through a term: a first plan, the saved sheet run again, a late arrival, a late newcomer
+  and a new request, with `--moves 0`. Running it again, or adding a late girl who isn't a newcomer,
+  changed no bed. A newcomer moved one girl at most, and a request two.
+- 72 hostels of 120 to 175 girls, built so that every first wish could be met. Every one was.
+- 200 full hostels with newcomers in years 1 and 5, and just enough seniors. Every newcomer had one.
+- 1,000 full hostels with needs and many requests that could all be kept. Each got a plan.
+- One girl kept apart from a group, and one group from another, in about 1,800 hostels. That found the
+  bug below.
+- 4,000 sheets with odd names of girls, rooms and beds, in four separators. Each of the 3,831 that were
+  accepted came back from `--save` with its other cells intact, and gave the same lists again.
+- The saved sheet piped into a second run, and outputs that fail or lead to standard output.
+- Time in large dormitories: 190 girls in two took up to 6 s, and 570 in three took 41 s.
+
+### Bug: a late girl's request moves 13 settled girls, where an empty bed would move nobody
+Tembo has 10 girls in 12 beds, and Twiga has 29 in 30. Neema arrives late, and is to be kept apart
+from seven of Tembo's girls. There are no wishes, needs, fixes, newcomers or seniors.
+
+    { echo room,floor,bed,bunk; seq -f Tembo,0,%g,low 12; seq -f Twiga,0,%g,low 30; } > beds.csv
+    { echo name,year,role,study,needs,wishes,room,bed,fixed room
+      for i in $(seq 10); do echo A$i,2,,,,,Tembo,$i,; done
+      for i in $(seq 29); do echo B$i,2,,,,,Twiga,$i,; done
+      echo Neema,2,,,,,,,; } > pupils.csv
+    { echo pupil,apart from; seq -f Neema,A%g 7; } > apart.csv
+    tmp/main beds.csv pupils.csv apart.csv --moves 0
+
+- **The right answer:** Neema takes Twiga's empty bed, and nobody moves. The program moves nobody if
+  she's fixed in Twiga. SPEC.md asks that few settled girls move, and this is how README.md says to
+  add a late arrival. NOTES.md allows a move beyond the allowance only when something calls for it.
+- **What it did:** it put Neema in Tembo, sent all seven to Twiga, and brought six of Twiga's girls to
+  Tembo (`Settled girls who change rooms: 13`), with exit 0 and no warning. Without `--moves 0`, three
+  moves are allowed, and it still makes 13.
+- **It also points at the request.** On the day that Neema comes, the girls who leave her room are
+  exactly those whom she's kept from.
+- **A settled girl's request does the same.** Leave Neema out, and keep A10 apart from A1 to A8.
+  Moving A10 alone would do, and the program moves 15.
+- **How common:** 600 hostels with wishes, needs, newcomers and one to three such girls were each built
+  around a plan that moves nobody. With `--moves 0`, 12 of the 252 that had two dormitories moved 2 to
+  15 girls, some with just five requests. It was never seen with three rooms or more.
+- **It isn't the bug above,** though the harm is alike. That one needs seniors and newcomers, and this
+  one has neither. So README.md's warning about few seniors doesn't cover it, and its advice to fix the
+  seniors can't help. A cure for either should be tried on both.
+
+### Gaps, for the owner to decide
+Each of these was seen.
+1. **A run that fails can still replace the file for the wall.** With `--post wall.txt` and a `--save`
+   into a folder that doesn't exist, it exits with 3, but wall.txt has the new lists, and no sheet
+   records them.
+2. **A request typed into the pupils' sheet is ignored without a word.** A column there headed
+   `apart from` counts as the matron's own, and the two girls named in it shared a room.
+3. **The saved sheet is less private than the one it copies.** A pupils' sheet that only its owner
+   could read was saved to a new file that anyone on the computer could, with the needs and wishes.
