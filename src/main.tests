@@ -692,3 +692,29 @@ test "friends who are kept apart are posted as if they weren't, and still aren't
     expect read_file("wall") == read_file("without")
   })
 }
+
+fn unknown_heading(heading: Str) -> Text {
+  "the heading \"{heading}\" isn't known: correct it, or mark a column of your own with #"
+}
+
+const requests_go_elsewhere = ". Requests to be kept apart go in the confidential sheet"
+
+test "a request in the pupils' sheet stops the run" with scenarios {
+  roll = """
+    name,year,role,study,needs,wishes,room,bed,apart from
+    Asha Juma,2,,,,,Tembo,1,Neema Mbwambo
+    Neema Mbwambo,2,,,,,Tembo,2,
+    """
+  with_tool(() => {
+    expect_mistake("pupils", roll, 1, unknown_heading("apart from") + requests_go_elsewhere)
+  })
+}
+
+test "a misspelled heading stops the run" with scenarios {
+  building = four_beds.replace("bunk", "bunk,closed?").replace("Twiga,1,1,low", "Twiga,1,1,low,yes")
+  roll = "{with_fixes.replace("fixed bed", "fixed bunk")}\nAsha Juma,2,,,,,,,Tembo,2\n"
+  with_tool(() => {
+    expect_mistake("beds", building, 1, unknown_heading("closed?"))
+    expect_mistake("pupils", roll, 1, unknown_heading("fixed bunk") + requests_go_elsewhere)
+  })
+}
