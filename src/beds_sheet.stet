@@ -1,13 +1,24 @@
 // Reads the sheet of beds, which has a row for each bed.
 import ./hostel { Bed, Building }
-import ./sheet { BadRow, Row }
+import ./sheet { BadRow, Row, Sheet }
 
 type Floor = numbered(u64) | upper
 
+fn sheet_in(bytes: [u8]) -> Sheet {
+  sheet.read(bytes, ["room", "floor", "bed", "bunk"], optional: ["closed"])
+}
+
 pub fn read(bytes: [u8]) -> Building {
+  // No column is passed over unless the matron has marked it. A blank heading has no cells.
+  claim if succeeds {
+    every heading in sheet_in(bytes).headings {
+      heading is "room" | "floor" | "bed" | "bunk" | "closed" | "" or heading.starts_with("#")
+    }
+  }
+
   var building = Building(), floors = List<Floor>()
   var room_by_key = Map<Text, Size>(), seen = Set<(Size, Text)>()
-  sheet.read(bytes, ["room", "floor", "bed", "bunk"], optional: ["closed"]).each_row(row => {
+  sheet_in(bytes).each_row(row => {
     room_name = row.label("room")
     name = row.label("bed")
     floor = floor_in(row)

@@ -11,6 +11,15 @@ const optional_headings: [Str] = ["fixed room", "fixed bed"]
 fn roll_in(bytes: [u8]) -> Sheet { sheet.read(bytes, headings, optional: optional_headings) }
 
 pub fn read(bytes: [u8], building: Building) -> Hostel {
+  // No column is passed over unless the matron has marked it. A blank heading has no cells.
+  claim if succeeds {
+    every heading in roll_in(bytes).headings {
+      heading is "name" | "year" | "role" | "study" | "needs" | "wishes" | "room" | "bed"
+        or heading is "fixed room" | "fixed bed" | ""
+        or heading.starts_with("#")
+    }
+  }
+
   roll = roll_in(bytes)
 
   // A wish may name a girl whose row comes later.

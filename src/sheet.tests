@@ -1,6 +1,6 @@
 import ./apart
 import ./beds_sheet
-import ./hostel { Building }
+import ./hostel { Building, Hostel }
 import ./pupils_sheet
 import ./samples { hostel_of }
 
@@ -115,4 +115,30 @@ test "a heading with a line break is read, if what follows it can't be a row" {
 test "what's in a quoted heading doesn't change the separator" {
   heading = each("\"h\n\"\"y\t\t;\"", "\"a;b;c;d\ne\"", "a;b;c;d,\"e\nf\"")
   expect names_and_wishes("name,wishes,{heading}\nAsha,Zuri,,") == ["2 Asha: Zuri"]
+}
+
+// Reads a beds' or a pupils' sheet that has one more column, at either end, or none if it's
+// refused.
+fn hostel_with_column(kind: Kind, heading: Str, cell: Str, is_first: Bool) -> Hostel? {
+  var sheets: [List<Text>; 2] = [
+    ["room,floor,bed,bunk", "A,0,1,low"],
+    ["name,year,role,study,needs,wishes,room,bed", "Asha,2,,,,,,"],
+  ]
+  for row, added in ["\"{heading.replace("\"", "\"\"")}\"", "{cell}"] {
+    edit line = sheets[Int(kind)][row]
+    line = if is_first { "{added},{line}" } else { "{line},{added}" }
+  }
+
+  pupils_sheet.read(sheets[1].join("\n"), beds_sheet.read(sheets[0].join("\n"))) catch _ { none }
+}
+
+test "a column is read, refused or marked with #, whatever its heading" (rest: Text) {
+  kind = each(Kind.beds, Kind.pupils)
+  heading = each("", "closed", "fixed room", "Apart from", "note", "#", " # closed") + rest
+  cell = each("yes", "A")
+  is_first = each(true, false)
+  hostel = hostel_with_column(kind, heading, cell, is_first) else return
+  plain = hostel_with_column(kind, "", "", is_first) else panic("the sheets have no mistake")
+  is_ignored = hostel.beds == plain.beds and hostel.pupils == plain.pupils
+  expect is_ignored == key(csv.unescape_formula(heading)).starts_with("#")
 }
