@@ -24,7 +24,7 @@
    many cells that the second fits into columns of the matron's own. These could be Asha and Neema,
    or Asha alone with an address and a number, and nothing tells which:
 
-       name,year,role,study,needs,wishes,room,bed,village,phone
+       name,year,role,study,needs,wishes,room,bed,# village,# phone
        Asha,2,,,,,,,"Moshi
        Neema",2
 
@@ -34,6 +34,7 @@
 12. Nobody is ever given a closed bed.
 13. The section on friends who asked to share never changes who gets which bed.
 14. A wish that isn't returned is never posted.
+15. A column in the beds' or pupils' sheet is never ignored unless it's marked with `#`.
 
 ## Other rules
 - A senior is a returning pupil whom the matron marks as willing, and only for newcomers in an
@@ -82,12 +83,14 @@
 - The bed lists mark a willing senior only if she has a newcomer to look after.
 - Names match whatever their case and spacing. A name that matches no pupil is a mistake, and stops
   the run, even in a wish for a girl who has left.
-- The beds' and pupils' sheets may have other columns. The confidential sheet may only add `note`,
-  so that a request in a stray column can't be missed.
+- The confidential sheet may only add `note`, so that a request in a stray column can't be missed.
+- Each unknown heading in the beds' or pupils' sheet has a message of its own. Stray quotes, a missing
+  or repeated heading, and a cell with no heading are reported first.
 - A heading with just a line break is a mistake if what follows it could be the rest of a row: it's
   all headings of the matron's own, there are as many as the sheet's required columns less one, or
   more, and no row reaches the last of them. That's how two stray quotes can hide the first row.
-  Here `closed`, `fixed room` and `fixed bed` count as her own, since a row could have those words.
+  Here unknown headings, `closed`, `fixed room` and `fixed bed` count as her own, since a row could
+  have those words.
 - There may be only one column each of `closed`, `fixed room`, `fixed bed` and `note`. A row with a
   note has to have a request too.
 - A row may leave off its last cells, though a stray comma in such a row can push a wish or a need

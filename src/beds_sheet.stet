@@ -4,9 +4,10 @@ import ./sheet { BadRow, Row, Sheet }
 
 type Floor = numbered(u64) | upper
 
-fn sheet_in(bytes: [u8]) -> Sheet {
-  sheet.read(bytes, ["room", "floor", "bed", "bunk"], optional: ["closed"])
-}
+const headings: [Str] = ["room", "floor", "bed", "bunk"]
+const optional_headings: [Str] = ["closed"]
+
+fn sheet_in(bytes: [u8]) -> Sheet { sheet.read(bytes, headings, optional: optional_headings) }
 
 pub fn read(bytes: [u8]) -> Building {
   // No column is passed over unless the matron has marked it. A blank heading has no cells.
@@ -16,9 +17,12 @@ pub fn read(bytes: [u8]) -> Building {
     }
   }
 
+  list = sheet_in(bytes)
+  list.check_headings(headings + optional_headings)
+
   var building = Building(), floors = List<Floor>()
   var room_by_key = Map<Text, Size>(), seen = Set<(Size, Text)>()
-  sheet_in(bytes).each_row(row => {
+  list.each_row(row => {
     room_name = row.label("room")
     name = row.label("bed")
     floor = floor_in(row)

@@ -10,7 +10,8 @@ import ./pupils_sheet
 import ./report
 import ./sheet
 
-// Forms dormitory rooms from the pupils' wishes.
+// Forms dormitory rooms from the pupils' wishes. In BEDS and PUPILS, begin the heading of any
+// column of your own with #.
 data Options {
   beds: cli.File,  // a CSV file with the columns room, floor, bed, bunk, and optionally closed
   // a CSV file with the columns name, year, role, study, needs, wishes, room, bed, and optionally

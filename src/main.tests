@@ -202,7 +202,7 @@ fn expect_mistake(file: Str, text: Str, row: Int, message: Str) {
 
 fn with_villages(imani: Str, pendo: Str, asha: Str) -> Text {
   lines = three_girls.lines()
-  "{lines[0]},village\n{lines[1]},{imani}\n{lines[2]},{pendo}\n{lines[3]},{asha}\n"
+  "{lines[0]},# village\n{lines[1]},{imani}\n{lines[2]},{pendo}\n{lines[3]},{asha}\n"
 }
 
 const stray_quote = "a cell runs over several lines, and may hide a row: look for a stray \", or put the cell on one line"
@@ -716,5 +716,50 @@ test "a misspelled heading stops the run" with scenarios {
   with_tool(() => {
     expect_mistake("beds", building, 1, unknown_heading("closed?"))
     expect_mistake("pupils", roll, 1, unknown_heading("fixed bunk") + requests_go_elsewhere)
+  })
+}
+
+test "each unknown heading is named as it was typed, even over an empty column" with scenarios {
+  with_tool(() => {
+    expect run_with("beds", "\n{three_beds.replace("bunk", "bunk, Net ,,# ok,Paint #")}")
+      == CommandResult {
+        exit_code: 2,
+        stderr: ["Net", "Paint #"]
+          .map(heading => "roommates: beds, row 2: {unknown_heading(heading)}\n")
+          .join(""),
+      }
+  })
+}
+
+test "stray quotes and missing headings are reported before unknown ones" with scenarios {
+  with_tool(() => {
+    expect_mistake("pupils", with_villages("Moshi", "\"", "\"").replace("# ", ""), 3, stray_quote)
+    expect_mistake("beds", three_beds.replace("bunk", "bunks"), 1, "no column is headed \"bunk\"")
+  })
+}
+
+test "a column with # may stand anywhere, changes nothing and is saved" with scenarios {
+  building = """
+    room,floor,bed,bunk, # closed
+    Tembo,ground,1,low,yes
+    Tembo,ground,2,high,
+    Twiga,1,1,low,last year
+    """
+  roll = """
+    #,name,year,role,study,needs,wishes,room,bed,# village
+    1,Imani Ngowi,2,,,low;ground,,Tembo,1,"Box 12
+    Moshi"
+    2,Pendo Shayo,2,,,,,Tembo,2,"Mwika, Moshi"
+    3,Asha Juma,2,,,,,Twiga,1,Same
+
+    """
+  with_tool(() => {
+    plain = run_with("pupils", three_girls)
+    expect plain.exit_code == 0
+    write_file("beds", building)
+    write_file("pupils", roll)
+    expect run_command("beds pupils apart --save next") == plain
+    expect read_file("next") == roll
+    expect run_command("beds next apart --moves 0") == plain
   })
 }

@@ -21,6 +21,10 @@ pub fn read(bytes: [u8], building: Building) -> Hostel {
   }
 
   roll = roll_in(bytes)
+  roll.check_headings(
+    headings + optional_headings,
+    advice: ". Requests to be kept apart go in the confidential sheet",
+  )
 
   // A wish may name a girl whose row comes later.
   var girl_by_key = Map<Text, Size>()

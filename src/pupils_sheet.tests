@@ -53,7 +53,7 @@ test "a name can't begin as a note does" {
 fn needs_before_a_remark(cells: Str) -> Needs {
   building = beds_sheet.read("room,floor,bed,bunk")
   read(
-    "name,year,role,study,wishes,room,bed,needs,remark\nA,1,,,,,,{cells}",
+    "name,year,role,study,wishes,room,bed,needs,# remark\nA,1,,,,,,{cells}",
     building,
   ).pupils[0].needs
 }
@@ -69,12 +69,13 @@ test "a need that slips into a column of the matron's own is refused, and not lo
 }
 
 test "a comma in her wishes can't push her needs into a column that isn't read" {
-  text = "name,year,role,study,room,bed,wishes,phone,needs,remark\nA,2,,,,,B,C,,low,\nB,2\nC,2"
+  text = "name,year,role,study,room,bed,wishes,# phone,needs,# remark\nA,2,,,,,B,C,,low,\nB,2\nC,2"
   expect read(text, Building()) fails sheet.Mistakes { .. }
 }
 
 test "a need that has slipped isn't hidden by a later column with the same heading" {
-  text = "name,year,role,study,wishes,room,bed,needs,remark,remark\nA,2,,,,,,low,ground,a bad knee"
+  text =
+    "name,year,role,study,wishes,room,bed,needs,# remark,# remark\nA,2,,,,,,low,ground,a bad knee"
   expect read(text, Building()) fails sheet.Mistakes { .. }
 }
 
@@ -132,12 +133,12 @@ test "a fixed room that's called Ground isn't taken for a need that has slipped"
 
 test "a plan is written into the sheet, and the rest is left as it was" {
   building = beds_sheet.read("room,floor,bed,bunk\n=A,0,01,low\nB;C,1,2,low")
-  text = "\u{feff}Name;year;role;study;needs;wishes;room;bed;note\r\nAsha;2\r\n\r\nZuri ;3;;;;;=A;01;hi\r\n"
+  text = "\u{feff}Name;year;role;study;needs;wishes;room;bed;# note\r\nAsha;2\r\n\r\nZuri ;3;;;;;=A;01;hi\r\n"
   hostel = read(text, building)
   made = plans.approve(hostel, requests_of(hostel, []), [0, 1]) else panic("that plan is allowed")
   saved = with_plan(text, made)
   expect saved
-    == "\u{feff}Name;year;role;study;needs;wishes;room;bed;note\r\nAsha;2;;;;;\"'=A\";\"'01\"\r\n\r\nZuri ;3;;;;;\"B;C\";2;hi\r\n"
+    == "\u{feff}Name;year;role;study;needs;wishes;room;bed;# note\r\nAsha;2;;;;;\"'=A\";\"'01\"\r\n\r\nZuri ;3;;;;;\"B;C\";2;hi\r\n"
   expect read(saved, building).pupils.map(pupil => pupil.home_bed) == [0, 1]
 }
 
@@ -153,7 +154,7 @@ test "whatever the columns, a comma in place of a ; is refused, and loses nothin
     ("bed", ""),
   ]
   for _ in 0..rng.below(4) {
-    columns.push(("remark", if rng.chance(0.5) { "ok" } else { "" }))
+    columns.push(("# remark", if rng.chance(0.5) { "ok" } else { "" }))
   }
 
   rng.shuffle(edit columns)

@@ -10,7 +10,13 @@ pub data Mistakes { all: List<Mistake> }
 pub data BadRow { message: Text }
 
 pub type Row { pub readonly number: Size, cells: Map<Text, Text> }
-pub type Sheet { pub readonly headings: List<Text>, pub readonly rows: List<Row>, text: Text }
+
+pub type Sheet {
+  pub readonly headings: List<Text>,  // Each is the `key` of a cell in `first_line`.
+  pub readonly rows: List<Row>,
+  first_line: Line,
+  text: Text,
+}
 
 // A row before it's put under the headings. `last_broken` is its last cell that had a line break.
 data Line { number: Size, cells: List<Text>, last_broken: Size? }
@@ -71,6 +77,7 @@ pub fn read(bytes: [u8], required: [Str], optional: [Str] = [], never_cells: [St
   Sheet {
     rows: lines[1..].map(line => row_under(headings, required, line.number, line.cells)),
     headings,
+    first_line: first,
     text,
   }
 }
@@ -139,6 +146,25 @@ fn row_under(headings: [Text], required: [Str], number: Size, cells: [Text]) -> 
   }
 
   row
+}
+
+// A misspelled heading can't be told from one of the matron's own by its words, so hers have to be
+// marked. `advice` ends each message.
+pub fn Sheet.check_headings(self, known: [Str], advice: Str = "") {
+  claim succeeds == every heading in @headings {
+    known.has(heading) or heading.is_empty() or heading.starts_with("#")
+  }
+
+  var all = List<Mistake>()
+  for at, heading in @headings {
+    if known.has(heading) or heading.is_empty() or heading.starts_with("#") { continue }
+    all.push(Mistake {
+      row: @first_line.number,
+      message: "the heading \"{@first_line.cells[at]}\" isn't known: correct it, or mark a column of your own with #{advice}",
+    })
+  }
+
+  if not all.is_empty() { fail Mistakes { all } }
 }
 
 pub fn Sheet.heading_after(self, heading: Str) -> Text? {

@@ -49,8 +49,8 @@ type Kind = beds | pupils | requests
 
 // Each has three rows, and begins and ends with a column in which anything may be written.
 table three_rows(kind: Kind) -> Str {
-  :beds     => "x,room,floor,bed,bunk,y\n,A,0,1,low,\na,A,0,2,low,b\n,A,0,3,low,"
-  :pupils   => "x,name,year,role,study,needs,wishes,room,bed,y\n,A,1,,,,,,,\na,B,1,,,,,,,b\n,C,1,,,,,,,"
+  :beds     => "#x,room,floor,bed,bunk,#y\n,A,0,1,low,\na,A,0,2,low,b\n,A,0,3,low,"
+  :pupils   => "#x,name,year,role,study,needs,wishes,room,bed,#y\n,A,1,,,,,,,\na,B,1,,,,,,,b\n,C,1,,,,,,,"
   :requests => "note,pupil,apart from,\n,A,B,\n#,A,C,\n,B,C,"
 }
 
@@ -106,7 +106,7 @@ test "a heading with a line break is read, if what follows it can't be a row" {
   )
   expect refusal(text) == "accepted"
   expect pupils_sheet.read(
-    "name,year,role,study,needs,wishes,room,bed,\"home\nvillage\",phone\nAsha,2",
+    "name,year,role,study,needs,wishes,room,bed,\"# home\nvillage\",# phone\nAsha,2",
     Building(),
   ) succeeds
   expect count_in(:requests, "pupil,\"apart\nfrom\",note\nA,B") == 1
