@@ -69,8 +69,17 @@ fn refuse_if_same(output: cli.File?, other: cli.File?) {
   }
 }
 
-fn write(output: cli.File, text: Str) {
-  io.save_or_print(output.path(), add => add(text)) catch e {
+// Who may read an output that's a new file. One that's already there keeps its permissions.
+type Readers = usual | owner_only
+
+fn write(output: cli.File, text: Str, readers: Readers) {
+  {
+    if readers is :owner_only and io.stat(output.path()) is none {
+      io.save_private(output.path(), text)
+    } else {
+      io.save_or_print(output.path(), add => add(text))
+    }
+  } catch e {
     fail stop(:lost_output, e.unquoted())
   }
 }
@@ -98,9 +107,10 @@ fn run(options: Options) {
   }
 
   // No file gets the report or the requests, and only the one to be saved gets the pupils' sheet.
-  claim before write(file, text) {
+  claim before write(file, text, readers) {
     (last posted.bed_lists(_) returned lists and text == lists)
       or (identical(options.save, some(file))
+        and readers is :owner_only
         and last pupils_sheet.with_plan(_, _) returned saved
         and text == saved)
   }
@@ -136,12 +146,12 @@ fn run(options: Options) {
   }
 
   lists = posted.bed_lists(plan)
-  if options.post is some(file) { write(file, lists) }
+  if options.post is some(file) { write(file, lists, :usual) }
   if options.save is some(file) {
     // Two names for a new file can't be seen to be the same until it exists. The lists are written
     // first, so that a file which is meant for the wall never holds the pupils' sheet.
     refuse_if_same(file, options.post)
-    write(file, pupils_sheet.with_plan(roll.bytes, plan))
+    write(file, pupils_sheet.with_plan(roll.bytes, plan), :owner_only)
   }
 
   print(lists, report.for_matron(plan, requests))

@@ -169,8 +169,9 @@ test "a file that can't be written is reported" with scenarios {
 }
 
 test "whatever fails, the saved sheet is the old one or the new one" with scenarios {
+  was_saved = each(true, false)
   with_tool(() => {
-    write_file("next", "last term's sheet")
+    if was_saved { write_file("next", "last term's sheet") }
     check_all_or_nothing("beds pupils apart --save next")
   })
 }
