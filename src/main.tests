@@ -764,3 +764,52 @@ test "a column with # may stand anywhere, changes nothing and is saved" with sce
     expect run_command("beds next apart --moves 0") == plain
   })
 }
+
+// Runs the tool on ground-floor dormitories of low bunks, and returns the report's rows on who
+// moves.
+fn moves_in(sizes: [(Text, Int)], rows: [Text], requests: Str, options: Str = "") -> Text {
+  beds_rows =
+    sizes.flat_map(((room, size)) => List.filled_by(Size(size), bed => "{room},0,{bed + 1},low"))
+  write_file("beds", "room,floor,bed,bunk\n{beds_rows.join("\n")}\n")
+  write_file("pupils", "name,year,role,study,needs,wishes,room,bed\n{rows.join("\n")}\n")
+  write_file("apart", "pupil,apart from\n{requests}")
+  report = run_command("beds pupils apart {options}").stdout
+  expect report.contains("who have no senior: none\n") and report.contains("change beds: none\n")
+  (report.cut_text("who change rooms: ").1 else "").cut_text("\n\n").0
+}
+
+fn settled_in(room: Str, prefix: Str, count: Size) -> List<Text> {
+  List.filled_by(count, girl => "{prefix}{girl + 1},2,,,,,{room},{girl + 1}")
+}
+
+const tembo_and_twiga: List<(Text, Int)> = [("Tembo", 12), ("Twiga", 30)]
+const seven_of_tembo = "A1;A2;A3;A4;A5;A6;A7"
+
+test "a late girl who is kept from a group takes the empty bed elsewhere" with scenarios {
+  set_time_limit(120s)
+  rows = settled_in("Tembo", "A", 10) + settled_in("Twiga", "B", 29) + ["Neema,2"]
+  with_tool(() => {
+    expect moves_in(tembo_and_twiga, rows, "Neema,{seven_of_tembo}", "--moves 0") == "none"
+  })
+}
+
+test "a settled girl who is kept from her roommates is the only one to move" with scenarios {
+  set_time_limit(120s)
+  rows = settled_in("Tembo", "A", 10) + settled_in("Twiga", "B", 29)
+  allowed = each(0, 20)
+  with_tool(() => {
+    expect moves_in(tembo_and_twiga, rows, "A10,{seven_of_tembo};A8", "--moves {allowed}")
+      == "1\n  A10  from Tembo to Twiga"
+  })
+}
+
+test "a senior goes to the empty dormitory with the newcomers, and nobody else moves"
+    with scenarios {
+  set_time_limit(120s)
+  rows = ["Asha,4,senior,,,,Tembo,40"]
+    + settled_in("Tembo", "Old", 20)
+    + List.filled_by(29, girl => "New{girl + 1},1,new")
+  with_tool(() => {
+    expect moves_in([("Tembo", 40), ("Twiga", 30)], rows, "") == "1\n  Asha  from Tembo to Twiga"
+  })
+}

@@ -337,6 +337,19 @@ test "nor is anyone moved, or left without a senior, because other girls are fix
   expect harm(case, make_plan(case.hostel, case.requests, 0).beds, 0) == (0, 0)
 }
 
+test "six dormitories with three seniors take eight moves" {
+  set_time_limit(120s)
+  var pupils: List<Text> = ["S1,6,senior,,,,R1", "S2,4,senior,,,,R1", "S3,6,senior,,,,R2"]
+  for room, count in [30, 0, 6, 7, 24, 1] {
+    for girl in 0..count { pupils.push("Old{room}-{girl},2,,,,,R{room}") }
+  }
+
+  for girl in 0..43 { pupils.push("New{girl},{if girl < 33 { 1 } else { 5 }},new") }
+  hostel = hostel_of([30, 12, 12, 16, 24, 20].map(size => "l".repeat(size)).join(" "), pupils)
+  case = Case { requests: requests_of(hostel, []), hostel }
+  expect harm(case, make_plan(case.hostel, case.requests, 7).beds, 0) == (0, 8)
+}
+
 type Damaged = beds | pupils | apart
 
 // Changes one byte of a sheet, or cuts the sheet off there.
