@@ -153,12 +153,16 @@ pub fn Case.ranks_above_roommates(self, rooms: [Size], girl: Size, friend: Size)
   wishes[..rank + 1].all(wish => rooms[wish] != rooms[girl])
 }
 
-// Whether some plan has these two in one room, once the other girls and the requests are gone.
-pub fn Case.could_share(self, girl: Size, friend: Size) -> Bool {
+pub fn Case.with_pupils(self, take pupils: List<Pupil>) -> Hostel {
   var building = Building()
   for room in @hostel.rooms { building.add_room(room.name, room.is_ground) }
   for bed in @hostel.beds { building.add_bed(bed) }
-  hostel = Hostel(building, [girl, friend].map(it => Pupil { ..@hostel.pupils[it], wishes: [] }))
+  Hostel(building, pupils)
+}
+
+// Whether some plan has these two in one room, once the other girls and the requests are gone.
+pub fn Case.could_share(self, girl: Size, friend: Size) -> Bool {
+  hostel = @with_pupils([girl, friend].map(it => Pupil { ..@hostel.pupils[it], wishes: [] }))
   alone = Case { requests: requests_of(hostel, []), hostel }
   alone.every_plan().any(beds => @hostel.beds[beds[0]].room == @hostel.beds[beds[1]].room)
 }

@@ -2,6 +2,7 @@ import random
 import ./apart
 import ./beds_sheet
 import ./findings
+import ./hostel { Pupil }
 import ./model { Case, Variety, happens, small_case, tangled_case }
 import ./posted
 import ./pupils_sheet
@@ -348,6 +349,106 @@ test "six dormitories with three seniors take eight moves" {
   hostel = hostel_of([30, 12, 12, 16, 24, 20].map(size => "l".repeat(size)).join(" "), pupils)
   case = Case { requests: requests_of(hostel, []), hostel }
   expect harm(case, make_plan(case.hostel, case.requests, 7).beds, 0) == (0, 8)
+}
+
+// Draws a plan for a few dormitories, in which every newcomer has a senior. Then it says that some
+// seniors live elsewhere, and that some girls are late or live among a group whom they're kept
+// from. Returns the hostel, and how many girls that plan moves.
+fn dormitories_with_a_plan(seed: Int, has_seniors: Bool, loners: Size) -> (Case, Int) {
+  var rng = random.new(seed), rooms = "", room_of = List<Int>(), has_low = List<Bool>()
+  var roles = List<Text>(), homes = List<Int?>()
+  count = 2 + rng.below(2)
+  for room in 0..count {
+    size = 10 * (1 + rng.below(4))
+    rooms.add("{(if room == 0 { "LH" } else { "lh" }).repeat(size / 2)} ")
+    senior_year = if has_seniors and room > 0 { 4 + 2 * rng.below(2) } else { 0 }
+    for bed in 0..size - rng.below(if has_seniors and room == 0 { size / 2 } else { 3 }) {
+      if senior_year > 0 and bed == 0 {
+        roles.push("{senior_year},senior")
+        homes.push(rng.below(count))
+      } else if senior_year > 0 and rng.chance(0.95) {
+        roles.push("{if rng.chance(0.2) { senior_year - 1 } else { 1 }},new")
+        homes.push(none)
+      } else {
+        roles.push("2,")
+        homes.push(room)
+      }
+
+      room_of.push(room)
+      has_low.push(bed % 2 == 0)
+    }
+  }
+
+  girls = List.filled_by(room_of.size, girl => girl)
+  var rows = List<Text>()
+  for loner in rng.sample(girls, loners) {
+    other_room = (room_of[loner] + 1 + rng.below(count - 1)) % count
+    homes[loner] = if rng.chance(0.5) { other_room } else { none }
+    for other in rng.sample(girls.filter(girl => room_of[girl] == other_room), 12) {
+      rows.push("G{loner},G{other}")
+    }
+  }
+
+  var pupils = girls.map(girl => {
+    low = if has_low[girl] and rng.chance(0.2) { "low" } else { "" }
+    ground = if room_of[girl] == 0 and rng.chance(0.1) { "ground" } else { "" }
+    friend = (girl + 1 + rng.below(girls.size - 1)) % girls.size
+    home = homes[girl].map(room => "R{room}") else ""
+    "G{girl},{roles[girl]},,{low};{ground},G{friend},{home}"
+  })
+
+  rng.shuffle(edit pupils)
+  hostel = hostel_of(rooms, pupils)
+  moves = girls.count(girl => homes[girl] is some(home) and home != room_of[girl])
+  (Case { requests: requests_of(hostel, rows), hostel }, moves)
+}
+
+test "in large dormitories, requests and seniors move no more girls than a known plan does" {
+  set_time_limit(120s)
+  (has_seniors, loners) = each((false, 1), (false, 3), (true, 0), (true, 2))
+  (case, enough) = dormitories_with_a_plan(each(0..40), has_seniors, loners)
+  made = make_plan(case.hostel, case.requests, 0, rounds: 100)
+  expect harm(case, made.beds, enough) == (0, 0)
+}
+
+// Settles the girls in these beds, but for one who comes late.
+fn with_late_girl(case: Case, beds: [Size], late: Size) -> Case {
+  pupils = List.filled_by(beds.size, girl => Pupil {
+    ..case.hostel.pupils[girl],
+    home_room: if girl == late { none } else { case.hostel.beds[beds[girl]].room },
+    home_bed: if girl == late { none } else { beds[girl] },
+  })
+
+  Case { hostel: case.with_pupils(pupils), requests: case.requests }
+}
+
+// With no rounds, this can't be left to the luck of the search.
+test "with no moves allowed, a late girl for whom there's a good empty bed moves nobody" {
+  seed = each(0..100)
+  case = match each(0..4) {
+    0 => tangled_case(seed)
+    1 => Variety.matrons.case(seed)
+    2 => full_hostel_with_a_plan(seed, 0.1)
+    else => dormitories_with_a_plan(seed, true, 3).0
+  }
+
+  before = make_plan(case.hostel, case.requests, 0, rounds: 10) catch _ { return }
+  if before.beds.is_empty() or case.without_senior(before.beds) > 0 { return }
+
+  // Those with the most requests, and seniors, are the hardest to place.
+  girls = List
+    .filled_by(before.beds.size, girl => girl)
+    .sorted_by(
+      girl => (
+        -case.requests.pairs.count(pair => pair.0 == girl),
+        case.hostel.pupils[girl].role is not :senior,
+      )
+    )
+  rounds = each(0, 2)
+  for late in girls.first_items(7) {
+    term = with_late_girl(case, before.beds, late)
+    expect harm(term, make_plan(term.hostel, term.requests, 0, rounds).beds, 0) == (0, 0)
+  }
 }
 
 type Damaged = beds | pupils | apart
