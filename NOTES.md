@@ -35,6 +35,8 @@
 13. The section on friends who asked to share never changes who gets which bed.
 14. A wish that isn't returned is never posted.
 15. A column in the beds' or pupils' sheet is never ignored unless it's marked with `#`.
+16. With `--moves 0`, one late girl moves nobody if just giving her an empty bed would keep every
+    rule, and leave no newcomer without a senior.
 
 ## Other rules
 - A senior is a returning pupil whom the matron marks as willing, and only for newcomers in an

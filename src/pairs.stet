@@ -70,7 +70,7 @@ pub fn combine_into_rooms(edit draft: Draft) {
 }
 
 // Puts them in the room where they cost least. Returns false if no room can take them together.
-fn place(edit draft: Draft, group: [Size]) -> Bool {
+pub fn place(edit draft: Draft, group: [Size]) -> Bool {
   var best: (Cost, Size)? = none
   for room in 0..draft.layout.shapes.size {
     cost = cost_in(edit draft, group, room) else continue

@@ -55,6 +55,24 @@ pub fn make_plan(
     fail NoPlan.too_few_left(left)
   }
 
+  var draft = draft_for_late_girl(layout, allowed_moves) else first_draft(layout, allowed_moves)
+  improve.improve(edit draft, rounds)
+  plan.approve(hostel, requests, bunks.give_out(draft.layout))
+    else panic("every stage keeps the rules, so this is a bug")
+}
+
+// If all but one of the girls are settled, and she fits in without moving any, returns the draft
+// with the best room for her. No later stage makes a draft worse, so it takes no luck to keep it.
+fn draft_for_late_girl(take layout: Layout, allowed_moves: Size) -> Draft? {
+  keep_settled_girls(edit layout)
+  late = try layout.room_of.find(none)
+  if layout.room_of.count(room => room is none) > 1 { return none }
+  if layout.hostel.pupils[late].home_room is not none { return none }
+  var draft = Draft(layout, allowed_moves)
+  if pairs.place(edit draft, [late]) { draft } else { none }
+}
+
+fn first_draft(take layout: Layout, allowed_moves: Size) -> Draft {
   match separate.place(edit layout, separate.usual_patience) {
     :found => {}
     :impossible => fail NoPlan.cannot_keep_apart
@@ -64,9 +82,7 @@ pub fn make_plan(
   keep_settled_girls(edit layout)
   var draft = Draft(layout, allowed_moves)
   pairs.combine_into_rooms(edit draft)
-  improve.improve(edit draft, rounds)
-  plan.approve(hostel, requests, bunks.give_out(draft.layout))
-    else panic("every stage keeps the rules, so this is a bug")
+  draft
 }
 
 // No later stage moves them. Fixes that clash with each other, or with a request, were refused as
