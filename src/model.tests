@@ -169,7 +169,7 @@ pub fn Case.could_share(self, girl: Size, friend: Size) -> Bool {
 
 pub fn Case.is_fixed(self, bed: Size) -> Bool { @hostel.pupils.any(pupil => pupil.fix?.bed == bed) }
 
-fn Case.rooms(self, beds: [Size]) -> List<Size> { beds.map(bed => @hostel.beds[bed].room) }
+pub fn Case.rooms(self, beds: [Size]) -> List<Size> { beds.map(bed => @hostel.beds[bed].room) }
 
 pub fn Case.moves(self, beds: [Size]) -> Int {
   var count = 0

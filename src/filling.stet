@@ -1,0 +1,156 @@
+// Fills the rooms so that the most newcomers have a senior and then the fewest girls move, once
+// it's been decided which rooms are to have seniors. That's a flow of least cost, from the girls to
+// the beds, so it's exact however large the dormitories are.
+import graph { Network }
+import ./hostel { Hostel }
+import ./layout { Layout }
+
+// Compared a field at a time. Unlike a draft's flaws, it counts the moves that are allowed too.
+pub data Score { without_senior: Int, moves: Int }
+
+pub Score is Ordered
+
+// For each room, the earliest year that its senior may be in, or 0 if it needn't have one. A
+// newcomer only counts as having a senior if she's in an earlier year than her room's.
+pub data Posts { years: List<Size> }
+
+pub data Filling { room_of: List<Size>, score: Score }
+
+// What the flow knows of a girl, apart from her home.
+data Kind { needs_low: Bool, newcomer_year: Size?, senior_year: Size?, open_rooms: List<Size> }
+
+data Edge { from: Size, to: Size, capacity: Int, cost: Int = 0 }
+
+const source = 0
+const sink = 1
+const empty_beds = 2
+
+// Each room has three nodes.
+fn low_bunks(room: Size) -> Size { 3 + 3 * room }
+fn beds(room: Size) -> Size { 4 + 3 * room }
+fn seniors_bed(room: Size) -> Size { 5 + 3 * room }
+
+// Finds rooms for the waiting girls, giving none a room that she's `barred` from, or returns none
+// if that can't be done. It overlooks two things: requests between two waiting girls, and whether
+// a low bunk is left for a waiting senior. So no plan with these posts has a lower score.
+pub fn fill(layout: Layout, posts: Posts, barred: [(Size, Size)]) -> Filling? {
+  var edges = List<Edge>(), free_beds = 0
+  for room, shape in layout.shapes {
+    held = Int(is_vacant(layout, posts, room))
+    free = layout.free_beds(room)
+    if free < held { return none }
+    free_beds += free
+    low = shape.low_beds - layout.low_needed[room]
+    edges.push(Edge { from: low_bunks(room), to: beds(room), capacity: low })
+    edges.push(Edge { from: beds(room), to: sink, capacity: free - held })
+    edges.push(Edge { from: seniors_bed(room), to: sink, capacity: held })
+    edges.push(Edge { from: empty_beds, to: beds(room), capacity: free })
+  }
+
+  // Every bed has to be filled, if only with nobody, so that a senior's can't be left empty.
+  spare = free_beds - layout.room_of.count(room => room is none)
+  if spare < 0 { return none }
+  edges.push(Edge { from: source, to: empty_beds, capacity: spare })
+
+  pupils = layout.hostel.pupils
+  groups = waiting_by_kind(layout, barred)
+  var nodes = low_bunks(layout.shapes.size), first_edges = List<Size>()
+  for kind, girls in groups {
+    group = nodes
+    nodes += 1
+    edges.push(Edge { from: source, to: group, capacity: girls.size })
+    for room in kind.open_rooms {
+      var door = if kind.needs_low { low_bunks(room) } else { beds(room) }
+      if kind.senior_year is some(year) and year >= posts.years[room] > 0 {
+        edges.push(Edge { from: nodes, to: door, capacity: girls.size })
+        edges.push(Edge { from: nodes, to: seniors_bed(room), capacity: 1 })
+        door = nodes
+        nodes += 1
+      }
+
+      // As many as live there can enter without a move. A senior is worth more than all moves.
+      lacks_senior = kind.newcomer_year is some(year) and year >= posts.years[room]
+      cost = if lacks_senior { pupils.size + 1 } else { 0 }
+      residents = girls.count(girl => pupils[girl].home_room == room)
+      first_edges.push(edges.size)
+      edges.push(Edge { from: group, to: door, capacity: residents, cost })
+      edges.push(Edge { from: group, to: door, capacity: girls.size, cost: cost + 1 })
+    }
+  }
+
+  flows = try cheapest_flows(nodes, edges, free_beds)
+  var room_of = copy layout.room_of, at = 0
+  for kind, girls in groups {
+    var places = List<Size>()
+    for room in kind.open_rooms {
+      places.grow_by(Size(flows[first_edges[at]] + flows[first_edges[at] + 1]), room)
+      at += 1
+    }
+
+    share_out(layout.hostel, girls, places, edit room_of)
+  }
+
+  rooms = room_of.map(room => room else panic("the flow has a place for every girl"))
+  Filling { score: score_of(layout.hostel, posts, rooms), room_of: rooms }
+}
+
+// Whether the room is to have a senior, and hasn't got her yet.
+fn is_vacant(layout: Layout, posts: Posts, room: Size) -> Bool {
+  pupils = layout.hostel.pupils
+  posts.years[room] > 0
+    and not layout.members[room].any(
+      girl => pupils[girl].role is :senior and pupils[girl].year >= posts.years[room]
+    )
+}
+
+fn waiting_by_kind(layout: Layout, barred: [(Size, Size)]) -> Map<Kind, List<Size>> {
+  var groups = Map<Kind, List<Size>>()
+  for girl, pupil in layout.hostel.pupils {
+    if layout.room_of[girl] is not none { continue }
+    var open_rooms: List<Size> = List.filled_by(layout.shapes.size, room => room)
+    open_rooms.retain(room => layout.can_enter(girl, room) and not barred.has((girl, room)))
+    kind = Kind {
+      needs_low: pupil.needs.low_bunk,
+      newcomer_year: if pupil.role is :newcomer { pupil.year } else { none },
+      senior_year: if pupil.role is :senior { pupil.year } else { none },
+      open_rooms,
+    }
+
+    groups.get_or_insert(kind, []).push(girl)
+  }
+
+  groups
+}
+
+// Returns what each edge carries, or none if they can't carry `total` between them.
+fn cheapest_flows(nodes: Size, edges: [Edge], total: Int) -> List<u32>? {
+  network = Network.from_edges(nodes, edges.map(edge => (Int(edge.from), Int(edge.to))))
+    else panic("every edge joins two of the nodes")
+  capacities = edges.map(edge => u32(edge.capacity))
+  flow = network.min_cost_flow(source, sink, capacities, edges.map(edge => u32(edge.cost)), total)
+  if flow.total == total { flow.edge_flows } else { none }
+}
+
+// Gives each girl one of the `places`, which is in her own room while any is left there.
+fn share_out(hostel: Hostel, girls: [Size], take places: List<Size>, edit room_of: [Size?]) {
+  for girl in girls {
+    if hostel.pupils[girl].home_room is some(home) and places.find(home) is some(at) {
+      room_of[girl] = places.swap_remove(at)
+    }
+  }
+
+  for girl in girls {
+    if room_of[girl] is none { room_of[girl] = places.pop() }
+  }
+}
+
+pub fn score_of(hostel: Hostel, posts: Posts, room_of: [Size]) -> Score {
+  var score = Score { without_senior: 0, moves: 0 }
+  for girl, pupil in hostel.pupils {
+    room = room_of[girl]
+    if pupil.role is :newcomer and pupil.year >= posts.years[room] { score.without_senior += 1 }
+    if pupil.home_room is some(home) and home != room { score.moves += 1 }
+  }
+
+  score
+}
