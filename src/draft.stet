@@ -110,6 +110,12 @@ pub fn Draft.leave(edit self, girl: Size) {
   @account_for(girl, room, -1)
 }
 
+// Every girl has to have a room already.
+pub fn Draft.rearrange(edit self, room_of: [Size]) {
+  for girl in 0..room_of.size { @leave(girl) }
+  for girl, room in room_of { @enter(girl, room) }
+}
+
 // `sign` is 1 if she has just entered the room, and -1 if she has just left it.
 fn Draft.account_for(edit self, girl: Size, room: Size, sign: Int) {
   if @layout.hostel.pupils[girl].home_room is some(home) and home != room { @moves += sign }

@@ -3,6 +3,7 @@
 // the same lists.
 import random { Rng }
 import ./draft { Draft }
+import ./fewest
 import ./points { Cost, Flaws }
 import ./swaps
 
@@ -43,6 +44,23 @@ pub fn improve(edit draft: Draft, rounds: Int) {
   if flaws != Flaws {} { anneal(edit draft, edit rng, :shake, rounds) }
   if draft.cost().flaws.extra_moves > 0 { anneal(edit draft, edit rng, :send_home, rounds) }
   if draft.cost().flaws < flaws { anneal(edit draft, edit rng, :polish, rounds) }
+
+  // In a large dormitory, a better plan may be more steps away than annealing ever goes. If one
+  // with fewer moves is still better once it has had a brief chance to meet wishes, it's taken.
+  rooms = fewest.moves(draft.layout, patience(draft, rounds)) else return
+  var rival = copy draft
+  rival.rearrange(rooms)
+  anneal(edit rival, edit rng, :polish, rounds / 10)
+  if rival.cost() < draft.cost() {
+    draft = rival
+    anneal(edit draft, edit rng, :polish, rounds)
+  }
+}
+
+// How many flows take a small part of the time that the annealing did. The more rooms there are,
+// the slower a flow is, and the smaller they are, the quicker the annealing.
+fn patience(draft: Draft, rounds: Int) -> Int {
+  rounds * draft.layout.room_of.size / draft.layout.shapes.size.pow(2) / 2
 }
 
 // Ends with the best draft that it saw, which may be the one it was given.
@@ -65,6 +83,5 @@ fn anneal(edit draft: Draft, edit rng: Rng, stage: Stage, rounds: Int) {
     }
   }
 
-  for girl in 0..best.size { draft.leave(girl) }
-  for girl, room in best { draft.enter(girl, room else panic("every girl had a room")) }
+  draft.rearrange(best.map(room => room else panic("every girl had a room")))
 }
