@@ -1,12 +1,10 @@
 # Notes
 
 ## Open questions
-- **Two friends who are to be kept apart may be posted as `waiting`, though they'll never share while
-  the request stands. Is that acceptable?** The ticket for the friends' section asks for `cannot share`
-  if anything in the matron's sheets stops two girls, and one of those sheets is the confidential
-  one. But girls who know their own wishes, needs and fixes could work out a request from a
-  `cannot share` with no other cause, or from a missing row. Rule 4 comes first, so the section takes
-  no notice of requests. The matron would have to tell such a pair herself.
+- **Should a late girl be able to take a settled girl's low bunk, when an empty one is free in another
+  room?** Rule 16 is taken to be about changes of room, as `--moves` is. So a late girl who needs a low
+  bunk may join her friend, and a girl there who doesn't need hers goes to an empty high one. The
+  report lists that girl among those who only change beds.
 
 ## Rules that must always hold
 1. Every pupil has exactly one bed, and nobody shares one.
@@ -52,8 +50,9 @@
   don't count.
 - Girls who are kept apart are in different rooms, which may be next door to each other.
 - If two girls wish for each other and are also to be kept apart, the request wins, and the report
-  leaves the pair out, so that nobody is prompted to put them together. The wall treats them as it
-  would with no request, so it can have more pairs than the report, and the two mustn't be shown
+  leaves the pair out, so that nobody is prompted to put them together.
+- Friends who are kept apart are posted as they'd be with no request, even as `waiting`, and the matron
+  tells them herself. So the wall can have more pairs than the report, and the two mustn't be shown
   side by side.
 - One in ten of the settled girls may be moved, or two if that's more. The matron can choose another
   number. A fix, a closed bed, a need, a request or a senior for a newcomer can take it higher.
