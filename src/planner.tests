@@ -165,8 +165,8 @@ test "no newcomer lacks a senior needlessly, and nobody is moved beyond the allo
   expect harm(case, make_plan(case.hostel, case.requests, moves).beds, moves) == least
 }
 
-// The search once missed a senior for the first of these. For the rest it still misses the best
-// plan.
+// The search once missed a senior for the first of these, and the best plan for the rest. It still
+// misses that for 6647 and 11768.
 test "where the search is weakest, it only loses what matters less than seniors and the allowance" {
   (seed, is_tangled) =
     each((22660, false), (6647, true), (6911, true), (11768, false), (20708, false))
