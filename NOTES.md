@@ -1,11 +1,5 @@
 # Notes
 
-## Open questions
-- **Should a late girl be able to take a settled girl's low bunk, when an empty one is free in another
-  room?** Rule 16 is taken to be about changes of room, as `--moves` is. So a late girl who needs a low
-  bunk may join her friend, and a girl there who doesn't need hers goes to an empty high one. The
-  report lists that girl among those who only change beds.
-
 ## Rules that must always hold
 1. Every pupil has exactly one bed, and nobody shares one.
 2. A girl who needs a low bunk or the ground floor has it.
@@ -33,8 +27,9 @@
 13. The section on friends who asked to share never changes who gets which bed.
 14. A wish that isn't returned is never posted.
 15. A column in the beds' or pupils' sheet is never ignored unless it's marked with `#`.
-16. With `--moves 0`, one late girl moves nobody if just giving her an empty bed would keep every
-    rule, and leave no newcomer without a senior.
+16. With `--moves 0`, one late girl makes nobody change rooms if just giving her an empty bed would
+    keep every rule, and leave no newcomer without a senior. If she needs a low bunk, she may take one
+    from a roommate who doesn't, and the report lists that change of bed.
 
 ## Other rules
 - A senior is a returning pupil whom the matron marks as willing, and only for newcomers in an
