@@ -1,30 +1,67 @@
 // These tests run the real main on a simulated machine.
 import server/scenarios { CommandResult, check_all_or_nothing, read_file, run_command, write_file }
 
-const beds = """
-  room,floor,bed,bunk
-  Tembo,ground,1,low
-  Tembo,ground,2,high
-  Simba,1,1,low
-  Simba,1,2,high
-  Simba,1,3,low
-  """
+fn with_tool(scene: fn()) { scenarios.run(main, autostart: false, scene: scene) }
 
-const pupils = """
-  name,year,role,study,needs,wishes,room,bed
-  Asha,4,senior,19:00-22:00,,Rehema,Simba,2
-  Neema,1,new,19:00-21:00,,Zuri,,
-  Rehema,3,,19:00-22:00,low;ground,Asha,Tembo,1
-  Zuri,1,new,19:00-21:00,low,Neema,,
-  """
+// What's in the command's three input files, which are named after these fields.
+data Sheets { beds: Text = four_beds, pupils: Text, apart: Text = "pupil,apart from\n" }
 
-fn with_tool(scene: fn()) {
-  scenarios.run(
-    main,
-    autostart: false,
-    files: [("beds", beds), ("pupils", pupils), ("apart", "pupil,apart from\n")],
-    scene,
-  )
+fn Sheets.write(self) {
+  write_file("beds", @beds)
+  write_file("pupils", @pupils)
+  write_file("apart", @apart)
+}
+
+fn Sheets.run(self, options: Str = "") -> CommandResult {
+  @write()
+  run_command("beds pupils apart {options}")
+}
+
+// The run has to stop with just these messages, and leave the files for its outputs as they were.
+fn Sheets.expect_mistakes(self, messages: [Text]) {
+  write_file("wall", "last term's lists")
+  stderr = messages.map(message => "roommates: {message}\n").join("")
+  expect @run("--post wall --save next") == CommandResult { exit_code: 2, stderr }
+  expect read_file("wall") == "last term's lists" and read_file("next") is none
+}
+
+const three_beds = "room,floor,bed,bunk\nTembo,ground,1,low\nTembo,ground,2,high\nTwiga,1,1,low\n"
+const four_beds = "{three_beds}Twiga,1,2,high\n"
+
+const without_fixes = "name,year,role,study,needs,wishes,room,bed"
+const with_fixed_rooms = "{without_fixes},fixed room"
+const with_fixes = "{with_fixed_rooms},fixed bed"
+
+fn pupils_of(rows: [Text], headings: Str = with_fixes) -> Text { "{headings}\n{rows.join("\n")}\n" }
+
+// Everyone is settled, in the only beds there are.
+const three_girls = Sheets {
+  beds: three_beds,
+  pupils: """
+    name,year,role,study,needs,wishes,room,bed
+    Imani Ngowi,2,,,low;ground,,Tembo,1
+    Pendo Shayo,2,,,,,Tembo,2
+    Asha Juma,2,,,,,Twiga,1
+    """,
+}
+
+// Two newcomers are to be placed, and a bed is left over.
+const new_term = Sheets {
+  beds: """
+    room,floor,bed,bunk
+    Tembo,ground,1,low
+    Tembo,ground,2,high
+    Simba,1,1,low
+    Simba,1,2,high
+    Simba,1,3,low
+    """,
+  pupils: """
+    name,year,role,study,needs,wishes,room,bed
+    Asha,4,senior,19:00-22:00,,Rehema,Simba,2
+    Neema,1,new,19:00-21:00,,Zuri,,
+    Rehema,3,,19:00-22:00,low;ground,Asha,Tembo,1
+    Zuri,1,new,19:00-21:00,low,Neema,,
+    """,
 }
 
 const lists = """
@@ -66,7 +103,7 @@ const matrons_report = """
 
 test "prints the bed lists and the report" with scenarios {
   with_tool(() => {
-    expect run_command("beds pupils apart") == CommandResult { stdout: "{lists}\n{matrons_report}" }
+    expect new_term.run() == CommandResult { stdout: "{lists}\n{matrons_report}" }
   })
 }
 
@@ -75,65 +112,65 @@ fn no_lists(why: Str) -> CommandResult {
 }
 
 test "prints no lists if a need or a request can't be met" with scenarios {
+  feuding = Sheets { ..new_term, apart: "pupil,apart from\nAsha,Neema;Zuri\nNeema,Zuri\n" }
   with_tool(() => {
-    write_file("apart", "pupil,apart from\nAsha,Neema;Zuri\nNeema,Zuri\n")
-    expect run_command("beds pupils apart")
+    expect feuding.run()
       == no_lists("these beds can't meet every need and every request to be kept apart")
-    write_file("pupils", "{pupils}\nImani,2,,,low;ground\n")
-    expect run_command("beds pupils apart")
+    expect Sheets { ..feuding, pupils: "{feuding.pupils}\nImani,2,,,low;ground\n" }.run()
       == no_lists("2 girls need a low bunk on the ground floor, but the hostel has 1 such bed")
   })
 }
 
 test "names the file and the row of a mistake" with scenarios {
   with_tool(() => {
+    new_term.write()
     expect run_command("none pupils apart")
       == CommandResult { exit_code: 2, stderr: "roommates: none: no such file or folder\n" }
-    write_file("beds", "room,floor,bed,bunk\nTembo,0,,low\n")
-    expect run_command("beds pupils apart")
-      == CommandResult { exit_code: 2, stderr: "roommates: beds, row 2: \"bed\" is blank\n" }
+    Sheets { ..new_term, beds: "room,floor,bed,bunk\nTembo,0,,low\n" }.expect_mistakes([
+      "beds, row 2: \"bed\" is blank",
+    ])
   })
 }
 
 test "the requests can't be left out" with scenarios {
   with_tool(() => {
+    new_term.write()
     result = run_command("beds pupils")
     expect result.exit_code == 2 and result.stdout == "" and result.stderr.contains("APART")
   })
 }
 
 test "--moves limits how many settled girls are moved for their wishes" with scenarios {
+  rows: List<Text> = ["Asha,2,,,,Zuri,Tembo,1", "Zuri,2,,,,Asha,Simba,1"]
+  sheets = Sheets { ..new_term, pupils: pupils_of(rows, without_fixes) }
   with_tool(() => {
-    write_file(
-      "pupils",
-      "name,year,role,study,needs,wishes,room,bed\nAsha,2,,,,Zuri,Tembo,1\nZuri,2,,,,Asha,Simba,1",
-    )
-    expect run_command("beds pupils apart").stdout.contains("who change rooms: 1\n")
-    expect run_command("beds pupils apart --moves 0").stdout.contains("who change rooms: none\n")
-    expect run_command("beds pupils apart --moves -1").exit_code == 2
+    expect sheets.run().stdout.contains("who change rooms: 1\n")
+    expect sheets.run("--moves 0").stdout.contains("who change rooms: none\n")
+    expect sheets.run("--moves -1").exit_code == 2
   })
 }
 
 test "--post writes the bed lists alone" with scenarios {
   with_tool(() => {
-    expect run_command("beds pupils apart --post wall") == run_command("beds pupils apart")
+    expect new_term.run("--post wall") == new_term.run()
     expect read_file("wall") == lists
   })
 }
 
 test "a request that changes no bed leaves no trace on the posted lists" with scenarios {
+  sheets = Sheets { ..new_term, apart: "pupil,apart from,note\nRehema,Asha;Zuri,# a quarrel\n" }
   with_tool(() => {
-    write_file("apart", "pupil,apart from,note\nRehema,Asha;Zuri,# a quarrel\n")
-    expect not run_command("beds pupils apart --post wall").stdout.contains("quarrel")
+    expect not sheets.run("--post wall").stdout.contains("quarrel")
     expect read_file("wall") == lists
   })
 }
 
 test "--save settles the girls, so that a late arrival moves nobody" with scenarios {
   with_tool(() => {
-    expect run_command("beds pupils apart --save next").exit_code == 0
+    expect new_term.run("--save next").exit_code == 0
     saved = read_file("next") else panic("it was saved")
-    expect saved == pupils.replace("Zuri,,", "Zuri,Simba,3").replace("Neema,,", "Neema,Simba,1")
+    expect saved
+      == new_term.pupils.replace("Zuri,,", "Zuri,Simba,3").replace("Neema,,", "Neema,Simba,1")
     write_file("next", "{saved}\nImani,2,,,,Asha\n")
     expect run_command("beds next apart --moves 0 --post wall").exit_code == 0
     expect read_file("wall") == lists.replace("high  -", "high  Imani   year 2")
@@ -144,6 +181,7 @@ test "an output never overwrites an input" with scenarios {
   input = each("beds", "pupils", "apart")
   option = each("--post", "--save")
   with_tool(() => {
+    new_term.write()
     before = read_file(input)
     expect run_command("beds pupils apart {option} ./{input}") == CommandResult {
       exit_code: 2,
@@ -156,14 +194,14 @@ test "an output never overwrites an input" with scenarios {
 
 test "the file for the wall never gets the pupils' sheet" with scenarios {
   with_tool(() => {
-    expect run_command("beds pupils apart --post out --save ./out").exit_code == 2
+    expect new_term.run("--post out --save ./out").exit_code == 2
     expect read_file("out") == lists
   })
 }
 
 test "a file that can't be written is reported" with scenarios {
   with_tool(() => {
-    expect run_command("beds pupils apart --post missing/wall")
+    expect new_term.run("--post missing/wall")
       == CommandResult { exit_code: 3, stderr: "roommates: missing/wall: no such file or folder\n" }
   })
 }
@@ -171,63 +209,48 @@ test "a file that can't be written is reported" with scenarios {
 test "whatever fails, the saved sheet is the old one or the new one" with scenarios {
   was_saved = each(true, false)
   with_tool(() => {
+    new_term.write()
     if was_saved { write_file("next", "last term's sheet") }
     check_all_or_nothing("beds pupils apart --save next")
   })
 }
 
-const three_beds = "room,floor,bed,bunk\nTembo,ground,1,low\nTembo,ground,2,high\nTwiga,1,1,low\n"
-
-const three_girls = """
-  name,year,role,study,needs,wishes,room,bed
-  Imani Ngowi,2,,,low;ground,,Tembo,1
-  Pendo Shayo,2,,,,,Tembo,2
-  Asha Juma,2,,,,,Twiga,1
-  """
-
-// Runs the tool on those two sheets and no requests, except that `file` holds `text`. There's an
-// old file for --post to replace, and none yet for --save.
-fn run_with(file: Str, text: Str) -> CommandResult {
-  write_file("beds", three_beds)
-  write_file("pupils", three_girls)
-  write_file("wall", "last term's lists")
-  write_file(file, text)
-  run_command("beds pupils apart --post wall --save next")
-}
-
-fn expect_mistake(file: Str, text: Str, row: Int, message: Str) {
-  expect run_with(file, text)
-    == CommandResult { exit_code: 2, stderr: "roommates: {file}, row {row}: {message}\n" }
-  expect read_file("wall") == "last term's lists" and read_file("next") is none
-}
-
-fn with_villages(imani: Str, pendo: Str, asha: Str) -> Text {
-  lines = three_girls.lines()
-  "{lines[0]},# village\n{lines[1]},{imani}\n{lines[2]},{pendo}\n{lines[3]},{asha}\n"
+fn with_villages(imani: Str, pendo: Str, asha: Str, heading: Str = "# village") -> Sheets {
+  lines = three_girls.pupils.lines()
+  Sheets {
+    ..three_girls,
+    pupils: "{lines[0]},{heading}\n{lines[1]},{imani}\n{lines[2]},{pendo}\n{lines[3]},{asha}\n",
+  }
 }
 
 const stray_quote = "a cell runs over several lines, and may hide a row: look for a stray \", or put the cell on one line"
 
 test "ditto marks that would hide a girl, a bed or a request stop the run" with scenarios {
-  (file, text, row) = each(
-    ("pupils", with_villages("Moshi", "\"", "\""), 3),
+  (sheets, place) = each(
+    (with_villages("Moshi", "\"", "\""), "pupils, row 3"),
     (
-      "beds",
-      "room,floor,bed,bunk,net\nTembo,ground,1,low,new\nTembo,ground,2,high,torn\nTwiga,1,1,low,\"\nTwiga,1,2,high,\"\n",
-      4,
+      Sheets {
+        ..three_girls,
+        beds: "room,floor,bed,bunk,net\nTembo,ground,1,low,new\nTembo,ground,2,high,torn\nTwiga,1,1,low,\"\nTwiga,1,2,high,\"\n",
+      },
+      "beds, row 4",
     ),
     (
-      "apart",
-      "pupil,apart from,note\nPendo Shayo,Imani Ngowi;Asha Juma,\"\nImani Ngowi,Asha Juma,\"\n",
-      2,
+      Sheets {
+        ..three_girls,
+        apart: "pupil,apart from,note\nPendo Shayo,Imani Ngowi;Asha Juma,\"\nImani Ngowi,Asha Juma,\"\n",
+      },
+      "apart, row 2",
     ),
     (
-      "apart",
-      "pupil,apart from,note\nPendo Shayo,Asha Juma,\"# asked by her aunt\nPendo Shayo,Asha Juma;Imani Ngowi,\"\n",
-      2,
+      Sheets {
+        ..three_girls,
+        apart: "pupil,apart from,note\nPendo Shayo,Asha Juma,\"# asked by her aunt\nPendo Shayo,Asha Juma;Imani Ngowi,\"\n",
+      },
+      "apart, row 2",
     ),
   )
-  with_tool(() => expect_mistake(file, text, row, stray_quote))
+  with_tool(() => sheets.expect_mistakes(["{place}: {stray_quote}"]))
 }
 
 test "stray quotes that would make headings of a request stop the run" with scenarios {
@@ -235,7 +258,8 @@ test "stray quotes that would make headings of a request stop the run" with scen
     "pupil,apart from,\"note\nImani Ngowi\",Pendo Shayo\n",
     "note,pupil,apart from,\"\n\",Imani Ngowi,Pendo Shayo\n,Imani Ngowi,Asha Juma\n",
   )
-  with_tool(() => expect_mistake("apart", requests, 1, stray_quote))
+  sheets = Sheets { ..three_girls, apart: requests }
+  with_tool(() => sheets.expect_mistakes(["apart, row 1: {stray_quote}"]))
 }
 
 const uneventful_report = """
@@ -258,7 +282,7 @@ const uneventful_report = """
   """
 
 test "a cell with only a line break, or only a comma, is read and saved" with scenarios {
-  roll = with_villages("\"Box 12\nMoshi\"", "\"Mwika, Moshi\"", "Same")
+  sheets = with_villages("\"Box 12\nMoshi\"", "\"Mwika, Moshi\"", "Same")
   unchanged = """
     BED LISTS
 
@@ -271,8 +295,9 @@ test "a cell with only a line break, or only a comma, is read and saved" with sc
 
     """
   with_tool(() => {
-    expect run_with("pupils", roll) == CommandResult { stdout: "{unchanged}\n{uneventful_report}" }
-    expect read_file("next") == roll
+    expect sheets.run("--post wall --save next")
+      == CommandResult { stdout: "{unchanged}\n{uneventful_report}" }
+    expect read_file("next") == sheets.pupils
   })
 }
 
@@ -281,14 +306,9 @@ test "a note without # stops the run, since it may be a misspelled name" with sc
     ("Imani Ngowi,Pendo Shayo,Ahsa Jumma\n", 2),
     ("Imani Ngowi,Pendo Shayo,\nPendo Shayo,Imani Ngowi,asked by her guardian\n", 3),
   )
-  with_tool(() => {
-    expect_mistake(
-      "apart",
-      "pupil,apart from,note\n{rows}",
-      row,
-      "begin a note with #, or put ; between the names under \"apart from\"",
-    )
-  })
+  sheets = Sheets { ..three_girls, apart: "pupil,apart from,note\n{rows}" }
+  advice = "begin a note with #, or put ; between the names under \"apart from\""
+  with_tool(() => sheets.expect_mistakes(["apart, row {row}: {advice}"]))
 }
 
 test "a note with # may name any girl, and isn't a request" with scenarios {
@@ -312,7 +332,9 @@ test "a note with # may name any girl, and isn't a request" with scenarios {
     "change rooms: 2\n  Pendo Shayo  from Tembo to Twiga\n  Asha Juma    from Twiga to Tembo",
   )
   with_tool(() => {
-    expect run_with("apart", requests) == CommandResult { stdout: "{swapped}\n{with_moves}" }
+    write_file("wall", "last term's lists")
+    expect Sheets { ..three_girls, apart: requests }.run("--post wall --save next")
+      == CommandResult { stdout: "{swapped}\n{with_moves}" }
     expect read_file("wall") == swapped
   })
 }
@@ -349,53 +371,34 @@ test "nobody gets a closed bed, and the lists show which they are" with scenario
     .replace("change rooms: none", "change rooms: 1\n  Pendo Shayo  from Twiga to Tembo")
     .replace("change beds: none", "change beds: 1\n  Asha Juma  from bed 1 to bed 3 in Tembo")
   with_tool(() => {
-    write_file("beds", building)
-    write_file("pupils", roll)
-    expect run_command("beds pupils apart --moves 0")
+    expect Sheets { beds: building, pupils: roll }.run("--moves 0")
       == CommandResult { stdout: "{wall}\n{with_moves}" }
   })
 }
 
-const four_beds = "{three_beds}Twiga,1,2,high\n"
-const with_fixes = "name,year,role,study,needs,wishes,room,bed,fixed room,fixed bed"
-
-// Runs the tool on four beds, these rows of pupils and any requests that were written.
-fn run_fixed(rows: [Text], options: Str = "", headings: Str = with_fixes) -> CommandResult {
-  write_file("beds", four_beds)
-  write_file("pupils", "{headings}\n{rows.join("\n")}\n")
-  run_command("beds pupils apart {options}")
-}
-
 test "a fix that can't be kept along with those above it is a mistake" with scenarios {
-  with_tool(() => {
-    expect run_fixed([
-      "Asha Juma,2,,,low,,,,Tembo,",
-      "Pendo Shayo,2,,,,,,,Twiga,",
-      "Imani Ngowi,2,,,,,,,Tembo,1",
-    ])
-      == CommandResult {
-        exit_code: 2,
-        stderr: "roommates: pupils, row 4: room Tembo has too few open low bunks for her and the girls fixed there above\n",
-      }
-  })
+  pupils = pupils_of([
+    "Asha Juma,2,,,low,,,,Tembo,",
+    "Pendo Shayo,2,,,,,,,Twiga,",
+    "Imani Ngowi,2,,,,,,,Tembo,1",
+  ])
+  why = "room Tembo has too few open low bunks for her and the girls fixed there above"
+  with_tool(() => Sheets { pupils }.expect_mistakes(["pupils, row 4: {why}"]))
 }
 
 test "a request between two girls who are fixed in one room is a mistake" with scenarios {
-  with_tool(() => {
-    write_file(
-      "apart",
-      "pupil,apart from\nPendo Shayo,Asha Juma\nImani Ngowi,Pendo Shayo;Asha Juma\n",
-    )
-    rows: List<Text> = [
-      "Asha Juma,2,,,,,,,Tembo",
-      "Pendo Shayo,2,,,,,,,",
-      "Imani Ngowi,2,,,,,,,Tembo",
-    ]
-    expect run_fixed(rows, headings: with_fixes.trim_suffix(",fixed bed")) == CommandResult {
-      exit_code: 2,
-      stderr: "roommates: apart, row 3: two girls who are to be kept apart are fixed in one room\n",
-    }
-  })
+  rows: List<Text> = [
+    "Asha Juma,2,,,,,,,Tembo",
+    "Pendo Shayo,2,,,,,,,",
+    "Imani Ngowi,2,,,,,,,Tembo",
+  ]
+  sheets = Sheets {
+    pupils: pupils_of(rows, with_fixed_rooms),
+    apart: "pupil,apart from\nPendo Shayo,Asha Juma\nImani Ngowi,Pendo Shayo;Asha Juma\n",
+  }
+
+  why = "two girls who are to be kept apart are fixed in one room"
+  with_tool(() => sheets.expect_mistakes(["apart, row 3: {why}"]))
 }
 
 // What's printed for the four beds. `changes` has the sections of the report that aren't empty.
@@ -422,7 +425,7 @@ test "friends who are fixed in different rooms stay there, and are reported" wit
     "Saida Ally,2,,,,,Twiga,2,",
   ]
   with_tool(() => {
-    expect run_fixed(rows, headings: with_fixes.trim_suffix(",fixed bed"))
+    expect Sheets { pupils: pupils_of(rows, with_fixed_rooms) }.run()
       == printed(
         ["Asha Juma    year 2", "Imani Ngowi  year 2"],
         ["Pendo Shayo  year 2", "Saida Ally   year 2"],
@@ -437,14 +440,14 @@ test "friends who are fixed in different rooms stay there, and are reported" wit
 }
 
 test "a fix moves her and displaces another, even with --moves 0" with scenarios {
-  rows: List<Text> = [
+  pupils = pupils_of([
     "Asha Juma,2,,,ground,,Tembo,1,,",
     "Imani Ngowi,2,,,,,Tembo,2,,",
     "Pendo Shayo,2,,,,,Twiga,1,Tembo,",
     "Saida Ally,2,,,,,Twiga,2,,",
-  ]
+  ])
   with_tool(() => {
-    expect run_fixed(rows, "--moves 0") == printed(
+    expect Sheets { pupils }.run("--moves 0") == printed(
       ["Asha Juma    year 2", "Pendo Shayo  year 2"],
       ["Imani Ngowi  year 2", "Saida Ally   year 2"],
       [
@@ -456,13 +459,13 @@ test "a fix moves her and displaces another, even with --moves 0" with scenarios
 }
 
 test "a girl whose low bunk is fixed for another moves to one that she can have" with scenarios {
-  rows: List<Text> = [
+  pupils = pupils_of([
     "Asha Juma,2,,,low,,Tembo,1,,",
     "Imani Ngowi,2,,,,,Tembo,2,Tembo,1",
     "Pendo Shayo,2,,,,,Twiga,2,,",
-  ]
+  ])
   with_tool(() => {
-    expect run_fixed(rows, "--moves 0") == printed(
+    expect Sheets { pupils }.run("--moves 0") == printed(
       ["Imani Ngowi  year 2", "-"],
       ["Asha Juma    year 2", "Pendo Shayo  year 2"],
       [
@@ -476,14 +479,14 @@ test "a girl whose low bunk is fixed for another moves to one that she can have"
 
 test "a newcomer who is fixed away from the senior is reported, and --save keeps the fixes"
     with scenarios {
-  rows: List<Text> = [
+  pupils = pupils_of([
     "Asha Juma,4,senior,,,,Twiga,1,Twiga,",
     "Imani Ngowi,2,,,,,Tembo,1,,",
     "Pendo Shayo,4,,,,,Twiga,2,,",
     "Neema Mbwambo,1,new,,,,,,Tembo,2",
-  ]
+  ])
   with_tool(() => {
-    expect run_fixed(rows, "--save next") == printed(
+    expect Sheets { pupils }.run("--save next") == printed(
       ["Imani Ngowi    year 2", "Neema Mbwambo  year 1, new"],
       ["Asha Juma    year 4", "Pendo Shayo  year 4"],
       [
@@ -497,22 +500,30 @@ test "a newcomer who is fixed away from the senior is reported, and --save keeps
 
 test "if there's no plan and a girl is fixed, the message says that may be why" with scenarios {
   hint = "; a fixed place may be the cause"
+  bunk_taken = Sheets {
+    pupils: pupils_of(["Asha Juma,2,,,low;ground,,Tembo,1,,", "Imani Ngowi,2,,,,,Tembo,2,Tembo,1"]),
+  }
+
+  too_many = Sheets { pupils: pupils_of(["A,2,,,,,,,Tembo,1", "B,2", "C,2", "D,2", "E,2"]) }
+  kept_from_both = Sheets {
+    pupils: pupils_of(["A,2,,,,,,,Tembo", "B,2,,,,,,,Twiga", "C,2"]),
+    apart: "pupil,apart from\nC,A;B\n",
+  }
+
   with_tool(() => {
-    expect run_fixed(["Asha Juma,2,,,low;ground,,Tembo,1,,", "Imani Ngowi,2,,,,,Tembo,2,Tembo,1"])
-      == no_lists(
-        "1 girl who isn't fixed needs a low bunk on the ground floor, but the hostel has 0 such beds left{hint}"
-      )
-    expect run_fixed(["A,2,,,,,,,Tembo,1", "B,2", "C,2", "D,2", "E,2"])
-      == no_lists("5 girls need a bed, but the hostel has 4 such beds{hint}")
-    write_file("apart", "pupil,apart from\nC,A;B\n")
-    expect run_fixed(["A,2,,,,,,,Tembo", "B,2,,,,,,,Twiga", "C,2"])
+    expect bunk_taken.run() == no_lists(
+      "1 girl who isn't fixed needs a low bunk on the ground floor, but the hostel has 0 such beds left{hint}"
+    )
+    expect too_many.run() == no_lists("5 girls need a bed, but the hostel has 4 such beds{hint}")
+    expect kept_from_both.run()
       == no_lists("these beds can't meet every need and every request to be kept apart{hint}")
   })
 }
 
 test "if there's no plan, the message counts only open beds" with scenarios {
+  beds = three_beds.replace("bunk", "bunk,closed").replace("high", "high,yes")
   with_tool(() => {
-    expect run_with("beds", three_beds.replace("bunk", "bunk,closed").replace("high", "high,yes"))
+    expect Sheets { ..three_girls, beds }.run("--post wall --save next")
       == no_lists("3 girls need a bed, but the hostel has 2 such beds")
   })
 }
@@ -528,12 +539,12 @@ const asha_and_pendo = "Asha Juma (Tembo)  and Pendo Shayo (Twiga)"
 
 test "parted friends are posted as waiting, and a wish that isn't returned is left out"
     with scenarios {
-  rows: List<Text> = [
+  pupils = pupils_of([
     "Asha Juma,2,,,,Pendo Shayo,Tembo,1,,",
     "Imani Ngowi,2,,,,,Tembo,2,,",
     "Pendo Shayo,2,,,,Asha Juma,Twiga,1,,",
     "Saida Ally,2,,,,Imani Ngowi,Twiga,2,,",
-  ]
+  ])
   expected = printed(
     settled_tembo,
     settled_twiga,
@@ -544,23 +555,23 @@ test "parted friends are posted as waiting, and a wish that isn't returned is le
     friends_section(["{asha_and_pendo}  waiting"]),
   )
   with_tool(() => {
-    expect run_fixed(rows, "--moves 0 --post wall") == expected
+    expect Sheets { pupils }.run("--moves 0 --post wall") == expected
     expect read_file("wall") == expected.stdout.cut_text("\nREPORT").0
   })
 }
 
 test "friends cannot share if one is fixed upstairs and the other needs the ground floor"
     with scenarios {
-  rows: List<Text> = [
+  pupils = pupils_of([
     "Asha Juma,2,,,ground,Pendo Shayo,Tembo,1,,",
     "Imani Ngowi,2,,,,Saida Ally,Tembo,2,,",
     "Pendo Shayo,2,,,,Asha Juma,Twiga,1,Twiga,",
     "Saida Ally,2,,,,Imani Ngowi,Twiga,2,,",
-  ]
+  ])
   first = "Asha Juma (Tembo)    and Pendo Shayo (Twiga)"
   second = "Imani Ngowi (Tembo)  and Saida Ally (Twiga)"
   with_tool(() => {
-    expect run_fixed(rows, "--moves 0")
+    expect Sheets { pupils }.run("--moves 0")
       == printed(
         settled_tembo,
         settled_twiga,
@@ -593,9 +604,7 @@ test "friends who both need a low bunk cannot share unless a room has two that a
     Saida Ally,2,,,,,Twiga,2,,
     """
   with_tool(() => {
-    write_file("beds", building)
-    write_file("pupils", roll)
-    expect run_command("beds pupils apart --moves 0")
+    expect Sheets { beds: building, pupils: roll }.run("--moves 0")
       == printed(
         [settled_tembo[0], "{settled_tembo[1]}\n  bed 3  low   {occupant}"],
         settled_twiga,
@@ -610,14 +619,14 @@ test "friends who both need a low bunk cannot share unless a room has two that a
 
 test "friends cannot share if one is fixed in the only bed there that suits the other"
     with scenarios {
-  rows: List<Text> = [
+  pupils = pupils_of([
     "Asha Juma,2,,,,Pendo Shayo,Tembo,1,Tembo,1",
     "Imani Ngowi,2,,,,,Tembo,2,,",
     "Pendo Shayo,2,,,low,Asha Juma,Twiga,1,,",
     "Saida Ally,2,,,,,Twiga,2,,",
-  ]
+  ])
   with_tool(() => {
-    expect run_fixed(rows, "--moves 0")
+    expect Sheets { pupils }.run("--moves 0")
       == printed(
         settled_tembo,
         settled_twiga,
@@ -632,16 +641,16 @@ test "friends cannot share if one is fixed in the only bed there that suits the 
 }
 
 test "another girl's fix leaves friends waiting, and their rows follow the sheet" with scenarios {
-  rows: List<Text> = [
+  pupils = pupils_of([
     "Saida Ally,2,,,,Asha Juma,Twiga,2,,",
     "Asha Juma,2,,,,Pendo Shayo;Saida Ally,Tembo,1,Tembo,",
     "Imani Ngowi,2,,,,,Tembo,2,Tembo,",
     "Pendo Shayo,2,,,,Asha Juma,Twiga,1,,",
-  ]
+  ])
   first = "Saida Ally (Twiga)  and Asha Juma (Tembo)"
   second = "Asha Juma (Tembo)   and Pendo Shayo (Twiga)"
   with_tool(() => {
-    expect run_fixed(rows)
+    expect Sheets { pupils }.run()
       == printed(
         settled_tembo,
         settled_twiga,
@@ -656,14 +665,14 @@ test "another girl's fix leaves friends waiting, and their rows follow the sheet
 }
 
 test "the section is left out if a friend has a higher wish in her room" with scenarios {
-  rows: List<Text> = [
+  pupils = pupils_of([
     "Asha Juma,2,,,,Imani Ngowi;Pendo Shayo,Tembo,1,,",
     "Imani Ngowi,2,,,,,Tembo,2,,",
     "Pendo Shayo,2,,,,Asha Juma,Twiga,1,,",
     "Saida Ally,2,,,,Imani Ngowi,Twiga,2,,",
-  ]
+  ])
   with_tool(() => {
-    expect run_fixed(rows, "--moves 0") == printed(settled_tembo, settled_twiga, [
+    expect Sheets { pupils }.run("--moves 0") == printed(settled_tembo, settled_twiga, [
       "Girls with someone they wished for: 1 of 3 (1 with their first wish)",
       "Other mutual wishes not met, where one has a higher wish: 1\n  {asha_and_pendo}",
     ])
@@ -674,16 +683,15 @@ test "friends who are kept apart are posted as if they weren't, and still aren't
     with scenarios {
   request = each("Asha Juma,Pendo Shayo", "Pendo Shayo,Asha Juma")
   (needs, ending) = each(("", "waiting"), ("low", "cannot share"))
-  rows: List<Text> = [
+  pupils = pupils_of([
     "Asha Juma,2,,,{needs},Pendo Shayo,Tembo,1,,",
     "Imani Ngowi,2,,,,,Tembo,2,,",
     "Pendo Shayo,2,,,{needs},Asha Juma,Twiga,1,,",
     "Saida Ally,2,,,,,Twiga,2,,",
-  ]
+  ])
   with_tool(() => {
-    expect run_fixed(rows, "--moves 0 --post without").exit_code == 0
-    write_file("apart", "pupil,apart from\n{request}\n")
-    expect run_fixed(rows, "--moves 0 --post wall")
+    expect Sheets { pupils }.run("--moves 0 --post without").exit_code == 0
+    expect Sheets { pupils, apart: "pupil,apart from\n{request}\n" }.run("--moves 0 --post wall")
       == printed(
         settled_tembo,
         settled_twiga,
@@ -707,7 +715,9 @@ test "a request in the pupils' sheet stops the run" with scenarios {
     Neema Mbwambo,2,,,,,Tembo,2,
     """
   with_tool(() => {
-    expect_mistake("pupils", roll, 1, unknown_heading("apart from") + requests_go_elsewhere)
+    Sheets { ..three_girls, pupils: roll }.expect_mistakes([
+      "pupils, row 1: {unknown_heading("apart from")}{requests_go_elsewhere}",
+    ])
   })
 }
 
@@ -715,27 +725,32 @@ test "a misspelled heading stops the run" with scenarios {
   building = four_beds.replace("bunk", "bunk,closed?").replace("Twiga,1,1,low", "Twiga,1,1,low,yes")
   roll = "{with_fixes.replace("fixed bed", "fixed bunk")}\nAsha Juma,2,,,,,,,Tembo,2\n"
   with_tool(() => {
-    expect_mistake("beds", building, 1, unknown_heading("closed?"))
-    expect_mistake("pupils", roll, 1, unknown_heading("fixed bunk") + requests_go_elsewhere)
+    Sheets { ..three_girls, beds: building }.expect_mistakes([
+      "beds, row 1: {unknown_heading("closed?")}",
+    ])
+    Sheets { ..three_girls, pupils: roll }.expect_mistakes([
+      "pupils, row 1: {unknown_heading("fixed bunk")}{requests_go_elsewhere}",
+    ])
   })
 }
 
 test "each unknown heading is named as it was typed, even over an empty column" with scenarios {
+  beds = "\n{three_beds.replace("bunk", "bunk, Net ,,# ok,Paint #")}"
   with_tool(() => {
-    expect run_with("beds", "\n{three_beds.replace("bunk", "bunk, Net ,,# ok,Paint #")}")
-      == CommandResult {
-        exit_code: 2,
-        stderr: ["Net", "Paint #"]
-          .map(heading => "roommates: beds, row 2: {unknown_heading(heading)}\n")
-          .join(""),
-      }
+    Sheets { ..three_girls, beds }.expect_mistakes([
+      "beds, row 2: {unknown_heading("Net")}",
+      "beds, row 2: {unknown_heading("Paint #")}",
+    ])
   })
 }
 
 test "stray quotes and missing headings are reported before unknown ones" with scenarios {
   with_tool(() => {
-    expect_mistake("pupils", with_villages("Moshi", "\"", "\"").replace("# ", ""), 3, stray_quote)
-    expect_mistake("beds", three_beds.replace("bunk", "bunks"), 1, "no column is headed \"bunk\"")
+    with_villages("Moshi", "\"", "\"", heading: "village")
+      .expect_mistakes(["pupils, row 3: {stray_quote}"])
+    Sheets { ..three_girls, beds: three_beds.replace("bunk", "bunks") }.expect_mistakes([
+      "beds, row 1: no column is headed \"bunk\"",
+    ])
   })
 }
 
@@ -755,25 +770,28 @@ test "a column with # may stand anywhere, changes nothing and is saved" with sce
 
     """
   with_tool(() => {
-    plain = run_with("pupils", three_girls)
+    plain = three_girls.run("--post wall --save next")
     expect plain.exit_code == 0
-    write_file("beds", building)
-    write_file("pupils", roll)
-    expect run_command("beds pupils apart --save next") == plain
+    expect Sheets { beds: building, pupils: roll }.run("--save next") == plain
     expect read_file("next") == roll
     expect run_command("beds next apart --moves 0") == plain
   })
 }
 
-// Runs the tool on ground-floor dormitories of low bunks, and returns the report's rows on who
-// moves.
-fn moves_in(sizes: [(Text, Int)], rows: [Text], requests: Str, options: Str = "") -> Text {
-  beds_rows =
+// Every bed is a low bunk on the ground floor.
+fn dormitories(sizes: [(Text, Int)], rows: [Text], requests: Str) -> Sheets {
+  beds =
     sizes.flat_map(((room, size)) => List.filled_by(Size(size), bed => "{room},0,{bed + 1},low"))
-  write_file("beds", "room,floor,bed,bunk\n{beds_rows.join("\n")}\n")
-  write_file("pupils", "name,year,role,study,needs,wishes,room,bed\n{rows.join("\n")}\n")
-  write_file("apart", "pupil,apart from\n{requests}")
-  report = run_command("beds pupils apart {options}").stdout
+  Sheets {
+    beds: "room,floor,bed,bunk\n{beds.join("\n")}\n",
+    pupils: pupils_of(rows, without_fixes),
+    apart: "pupil,apart from\n{requests}",
+  }
+}
+
+// Returns the report's rows on who moves.
+fn moves_in(result: CommandResult) -> Text {
+  report = result.stdout
   expect report.contains("who have no senior: none\n") and report.contains("change beds: none\n")
   (report.cut_text("who change rooms: ").1 else "").cut_text("\n\n").0
 }
@@ -789,7 +807,8 @@ test "a late girl who is kept from a group takes the empty bed elsewhere" with s
   set_time_limit(120s)
   rows = settled_in("Tembo", "A", 10) + settled_in("Twiga", "B", 29) + ["Neema,2"]
   with_tool(() => {
-    expect moves_in(tembo_and_twiga, rows, "Neema,{seven_of_tembo}", "--moves 0") == "none"
+    expect moves_in(dormitories(tembo_and_twiga, rows, "Neema,{seven_of_tembo}").run("--moves 0"))
+      == "none"
   })
 }
 
@@ -798,8 +817,9 @@ test "a settled girl who is kept from her roommates is the only one to move" wit
   rows = settled_in("Tembo", "A", 10) + settled_in("Twiga", "B", 29)
   allowed = each(0, 20)
   with_tool(() => {
-    expect moves_in(tembo_and_twiga, rows, "A10,{seven_of_tembo};A8", "--moves {allowed}")
-      == "1\n  A10  from Tembo to Twiga"
+    expect moves_in(
+      dormitories(tembo_and_twiga, rows, "A10,{seven_of_tembo};A8").run("--moves {allowed}")
+    ) == "1\n  A10  from Tembo to Twiga"
   })
 }
 
@@ -810,6 +830,7 @@ test "a senior goes to the empty dormitory with the newcomers, and nobody else m
     + settled_in("Tembo", "Old", 20)
     + List.filled_by(29, girl => "New{girl + 1},1,new")
   with_tool(() => {
-    expect moves_in([("Tembo", 40), ("Twiga", 30)], rows, "") == "1\n  Asha  from Tembo to Twiga"
+    expect moves_in(dormitories([("Tembo", 40), ("Twiga", 30)], rows, "").run())
+      == "1\n  Asha  from Tembo to Twiga"
   })
 }
