@@ -25,6 +25,59 @@ fn Sheets.expect_mistakes(self, messages: [Text]) {
   expect read_file("wall") == "last term's lists" and read_file("next") is none
 }
 
+// What a run should print. The rooms' lists are written out, and each section is given as its rows.
+data Printed {
+  rooms: Text,
+  friends: List<Text> = [],
+  wishes_met: Text = "0 of 0 (0 with their first wish)",
+  without_senior: List<Text> = [],
+  rather_together: List<Text> = [],
+  room_changes: List<Text> = [],
+  bed_changes: List<Text> = [],
+  other_wishes: List<Text> = [],
+  fixed: List<Text> = [],
+}
+
+fn Printed.wall(self) -> Text {
+  lists = "BED LISTS\n\n{@rooms}\n"
+  if @friends.is_empty() {
+    lists
+  } else {
+    "{lists}\nFriends who asked to share: {counted(@friends)}\n"
+  }
+}
+
+fn Printed.report(self) -> Text {
+  """
+    REPORT FOR THE MATRON (not for posting)
+
+    Girls with someone they wished for: {@wishes_met}
+
+    Rooms with newcomers who have no senior: {counted(@without_senior)}
+
+    Pairs who would both rather be together: {counted(@rather_together)}
+
+    Settled girls who change rooms: {counted(@room_changes)}
+
+    Settled girls who only change beds: {counted(@bed_changes)}
+
+    Other mutual wishes not met, where one has a higher wish: {counted(@other_wishes)}
+
+    Girls fixed by the matron: {counted(@fixed)}
+
+    """
+}
+
+fn Printed.result(self) -> CommandResult { CommandResult { stdout: "{@wall()}\n{@report()}" } }
+
+fn counted(rows: [Text]) -> Text {
+  if rows.is_empty() { "none" } else { "{rows.size}\n  {rows.join("\n  ")}" }
+}
+
+fn no_lists(why: Str) -> CommandResult {
+  CommandResult { exit_code: 1, stderr: "roommates: no lists were made: {why}\n" }
+}
+
 const three_beds = "room,floor,bed,bunk\nTembo,ground,1,low\nTembo,ground,2,high\nTwiga,1,1,low\n"
 const four_beds = "{three_beds}Twiga,1,2,high\n"
 
@@ -45,6 +98,17 @@ const three_girls = Sheets {
     """,
 }
 
+// The lists for `four_beds`, if the four girls who are settled there stay where they are.
+const settled_rooms = """
+  Room Tembo (ground floor)
+    bed 1  low   Asha Juma    year 2
+    bed 2  high  Imani Ngowi  year 2
+
+  Room Twiga
+    bed 1  low   Pendo Shayo  year 2
+    bed 2  high  Saida Ally   year 2
+  """
+
 // Two newcomers are to be placed, and a bed is left over.
 const new_term = Sheets {
   beds: """
@@ -64,51 +128,24 @@ const new_term = Sheets {
     """,
 }
 
-const lists = """
-  BED LISTS
+const new_term_printed = Printed {
+  rooms: """
+    Room Tembo (ground floor)
+      bed 1  low   Rehema  year 3
+      bed 2  high  -
 
-  Room Tembo (ground floor)
-    bed 1  low   Rehema  year 3
-    bed 2  high  -
-
-  Room Simba
-    bed 1  low   Zuri   year 1, new
-    bed 2  high  Asha   year 4, senior
-    bed 3  low   Neema  year 1, new
-
-  Friends who asked to share: 1
-    Asha (Simba)  and Rehema (Tembo)  waiting
-
-  """
-
-const matrons_report = """
-  REPORT FOR THE MATRON (not for posting)
-
-  Girls with someone they wished for: 2 of 4 (2 with their first wish)
-
-  Rooms with newcomers who have no senior: none
-
-  Pairs who would both rather be together: 1
-    Asha (Simba)  and Rehema (Tembo)
-
-  Settled girls who change rooms: none
-
-  Settled girls who only change beds: none
-
-  Other mutual wishes not met, where one has a higher wish: none
-
-  Girls fixed by the matron: none
-
-  """
-
-test "prints the bed lists and the report" with scenarios {
-  with_tool(() => {
-    expect new_term.run() == CommandResult { stdout: "{lists}\n{matrons_report}" }
-  })
+    Room Simba
+      bed 1  low   Zuri   year 1, new
+      bed 2  high  Asha   year 4, senior
+      bed 3  low   Neema  year 1, new
+    """,
+  friends: ["Asha (Simba)  and Rehema (Tembo)  waiting"],
+  wishes_met: "2 of 4 (2 with their first wish)",
+  rather_together: ["Asha (Simba)  and Rehema (Tembo)"],
 }
 
-fn no_lists(why: Str) -> CommandResult {
-  CommandResult { exit_code: 1, stderr: "roommates: no lists were made: {why}\n" }
+test "prints the bed lists and the report" with scenarios {
+  with_tool(() => { expect new_term.run() == new_term_printed.result() })
 }
 
 test "prints no lists if a need or a request can't be met" with scenarios {
@@ -153,7 +190,7 @@ test "--moves limits how many settled girls are moved for their wishes" with sce
 test "--post writes the bed lists alone" with scenarios {
   with_tool(() => {
     expect new_term.run("--post wall") == new_term.run()
-    expect read_file("wall") == lists
+    expect read_file("wall") == new_term_printed.wall()
   })
 }
 
@@ -161,7 +198,7 @@ test "a request that changes no bed leaves no trace on the posted lists" with sc
   sheets = Sheets { ..new_term, apart: "pupil,apart from,note\nRehema,Asha;Zuri,# a quarrel\n" }
   with_tool(() => {
     expect not sheets.run("--post wall").stdout.contains("quarrel")
-    expect read_file("wall") == lists
+    expect read_file("wall") == new_term_printed.wall()
   })
 }
 
@@ -173,7 +210,7 @@ test "--save settles the girls, so that a late arrival moves nobody" with scenar
       == new_term.pupils.replace("Zuri,,", "Zuri,Simba,3").replace("Neema,,", "Neema,Simba,1")
     write_file("next", "{saved}\nImani,2,,,,Asha\n")
     expect run_command("beds next apart --moves 0 --post wall").exit_code == 0
-    expect read_file("wall") == lists.replace("high  -", "high  Imani   year 2")
+    expect read_file("wall") == new_term_printed.wall().replace("high  -", "high  Imani   year 2")
   })
 }
 
@@ -195,7 +232,7 @@ test "an output never overwrites an input" with scenarios {
 test "the file for the wall never gets the pupils' sheet" with scenarios {
   with_tool(() => {
     expect new_term.run("--post out --save ./out").exit_code == 2
-    expect read_file("out") == lists
+    expect read_file("out") == new_term_printed.wall()
   })
 }
 
@@ -262,41 +299,21 @@ test "stray quotes that would make headings of a request stop the run" with scen
   with_tool(() => sheets.expect_mistakes(["apart, row 1: {stray_quote}"]))
 }
 
-const uneventful_report = """
-  REPORT FOR THE MATRON (not for posting)
-
-  Girls with someone they wished for: 0 of 0 (0 with their first wish)
-
-  Rooms with newcomers who have no senior: none
-
-  Pairs who would both rather be together: none
-
-  Settled girls who change rooms: none
-
-  Settled girls who only change beds: none
-
-  Other mutual wishes not met, where one has a higher wish: none
-
-  Girls fixed by the matron: none
-
-  """
-
 test "a cell with only a line break, or only a comma, is read and saved" with scenarios {
   sheets = with_villages("\"Box 12\nMoshi\"", "\"Mwika, Moshi\"", "Same")
-  unchanged = """
-    BED LISTS
+  expected = Printed {
+    rooms: """
+      Room Tembo (ground floor)
+        bed 1  low   Imani Ngowi  year 2
+        bed 2  high  Pendo Shayo  year 2
 
-    Room Tembo (ground floor)
-      bed 1  low   Imani Ngowi  year 2
-      bed 2  high  Pendo Shayo  year 2
+      Room Twiga
+        bed 1  low  Asha Juma  year 2
+      """,
+  }
 
-    Room Twiga
-      bed 1  low  Asha Juma  year 2
-
-    """
   with_tool(() => {
-    expect sheets.run("--post wall --save next")
-      == CommandResult { stdout: "{unchanged}\n{uneventful_report}" }
+    expect sheets.run("--post wall --save next") == expected.result()
     expect read_file("next") == sheets.pupils
   })
 }
@@ -316,26 +333,23 @@ test "a note with # may name any girl, and isn't a request" with scenarios {
     "pupil,apart from,note\nImani Ngowi,Pendo Shayo, # reported by Asha Juma\n",
     "note,pupil,apart from\n#asked by Mr Juma,Imani Ngowi,Pendo Shayo\n",
   )
-  swapped = """
-    BED LISTS
+  expected = Printed {
+    rooms: """
+      Room Tembo (ground floor)
+        bed 1  low   Imani Ngowi  year 2
+        bed 2  high  Asha Juma    year 2
 
-    Room Tembo (ground floor)
-      bed 1  low   Imani Ngowi  year 2
-      bed 2  high  Asha Juma    year 2
+      Room Twiga
+        bed 1  low  Pendo Shayo  year 2
+      """,
+    room_changes: ["Pendo Shayo  from Tembo to Twiga", "Asha Juma    from Twiga to Tembo"],
+  }
 
-    Room Twiga
-      bed 1  low  Pendo Shayo  year 2
-
-    """
-  with_moves = uneventful_report.replace(
-    "change rooms: none",
-    "change rooms: 2\n  Pendo Shayo  from Tembo to Twiga\n  Asha Juma    from Twiga to Tembo",
-  )
   with_tool(() => {
     write_file("wall", "last term's lists")
     expect Sheets { ..three_girls, apart: requests }.run("--post wall --save next")
-      == CommandResult { stdout: "{swapped}\n{with_moves}" }
-    expect read_file("wall") == swapped
+      == expected.result()
+    expect read_file("wall") == expected.wall()
   })
 }
 
@@ -354,25 +368,23 @@ test "nobody gets a closed bed, and the lists show which they are" with scenario
     Imani Ngowi,2,,,,,Tembo,2
     Pendo Shayo,2,,,,,Twiga,1
     """
-  wall = """
-    BED LISTS
+  expected = Printed {
+    rooms: """
+      Room Tembo (ground floor)
+        bed 1  low   (closed)
+        bed 2  high  Imani Ngowi  year 2
+        bed 3  low   Asha Juma    year 2
+        bed 4  high  Pendo Shayo  year 2
 
-    Room Tembo (ground floor)
-      bed 1  low   (closed)
-      bed 2  high  Imani Ngowi  year 2
-      bed 3  low   Asha Juma    year 2
-      bed 4  high  Pendo Shayo  year 2
+      Room Twiga
+        bed 1  low  (closed)
+      """,
+    room_changes: ["Pendo Shayo  from Twiga to Tembo"],
+    bed_changes: ["Asha Juma  from bed 1 to bed 3 in Tembo"],
+  }
 
-    Room Twiga
-      bed 1  low  (closed)
-
-    """
-  with_moves = uneventful_report
-    .replace("change rooms: none", "change rooms: 1\n  Pendo Shayo  from Twiga to Tembo")
-    .replace("change beds: none", "change beds: 1\n  Asha Juma  from bed 1 to bed 3 in Tembo")
   with_tool(() => {
-    expect Sheets { beds: building, pupils: roll }.run("--moves 0")
-      == CommandResult { stdout: "{wall}\n{with_moves}" }
+    expect Sheets { beds: building, pupils: roll }.run("--moves 0") == expected.result()
   })
 }
 
@@ -401,22 +413,6 @@ test "a request between two girls who are fixed in one room is a mistake" with s
   with_tool(() => sheets.expect_mistakes(["apart, row 3: {why}"]))
 }
 
-// What's printed for the four beds. `changes` has the sections of the report that aren't empty.
-fn printed(tembo: [Text], twiga: [Text], changes: [Text], friends: Str = "") -> CommandResult {
-  var report = copy uneventful_report
-  for change in changes {
-    title = change.cut(':').0
-    usual =
-      report.lines().first_where(line => line.starts_with(title)) else panic("it has this section")
-    report = report.replace(usual, change)
-  }
-
-  CommandResult {
-    stdout: "BED LISTS\n\nRoom Tembo (ground floor)\n  bed 1  low   {tembo[0]}\n  bed 2  high  {tembo[1]}\n"
-      + "\nRoom Twiga\n  bed 1  low   {twiga[0]}\n  bed 2  high  {twiga[1]}\n{friends}\n{report}",
-  }
-}
-
 test "friends who are fixed in different rooms stay there, and are reported" with scenarios {
   rows: List<Text> = [
     "Asha Juma,2,,,,Pendo Shayo,Tembo,1,Tembo",
@@ -424,18 +420,16 @@ test "friends who are fixed in different rooms stay there, and are reported" wit
     "Pendo Shayo,2,,,,Asha Juma,Twiga,1, twiga",
     "Saida Ally,2,,,,,Twiga,2,",
   ]
+  expected = Printed {
+    rooms: settled_rooms,
+    friends: ["{asha_and_pendo}  cannot share"],
+    wishes_met: "0 of 2 (0 with their first wish)",
+    rather_together: ["Asha Juma (Tembo)  and Pendo Shayo (Twiga)"],
+    fixed: ["Asha Juma    in Tembo", "Pendo Shayo  in Twiga"],
+  }
+
   with_tool(() => {
-    expect Sheets { pupils: pupils_of(rows, with_fixed_rooms) }.run()
-      == printed(
-        ["Asha Juma    year 2", "Imani Ngowi  year 2"],
-        ["Pendo Shayo  year 2", "Saida Ally   year 2"],
-        [
-          "Girls with someone they wished for: 0 of 2 (0 with their first wish)",
-          "Pairs who would both rather be together: 1\n  Asha Juma (Tembo)  and Pendo Shayo (Twiga)",
-          "Girls fixed by the matron: 2\n  Asha Juma    in Tembo\n  Pendo Shayo  in Twiga",
-        ],
-        friends_section(["{asha_and_pendo}  cannot share"]),
-      )
+    expect Sheets { pupils: pupils_of(rows, with_fixed_rooms) }.run() == expected.result()
   })
 }
 
@@ -446,15 +440,22 @@ test "a fix moves her and displaces another, even with --moves 0" with scenarios
     "Pendo Shayo,2,,,,,Twiga,1,Tembo,",
     "Saida Ally,2,,,,,Twiga,2,,",
   ])
+  expected = Printed {
+    rooms: """
+      Room Tembo (ground floor)
+        bed 1  low   Asha Juma    year 2
+        bed 2  high  Pendo Shayo  year 2
+
+      Room Twiga
+        bed 1  low   Imani Ngowi  year 2
+        bed 2  high  Saida Ally   year 2
+      """,
+    room_changes: ["Imani Ngowi  from Tembo to Twiga", "Pendo Shayo  from Twiga to Tembo"],
+    fixed: ["Pendo Shayo  in Tembo"],
+  }
+
   with_tool(() => {
-    expect Sheets { pupils }.run("--moves 0") == printed(
-      ["Asha Juma    year 2", "Pendo Shayo  year 2"],
-      ["Imani Ngowi  year 2", "Saida Ally   year 2"],
-      [
-        "Settled girls who change rooms: 2\n  Imani Ngowi  from Tembo to Twiga\n  Pendo Shayo  from Twiga to Tembo",
-        "Girls fixed by the matron: 1\n  Pendo Shayo  in Tembo",
-      ],
-    )
+    expect Sheets { pupils }.run("--moves 0") == expected.result()
   })
 }
 
@@ -464,16 +465,23 @@ test "a girl whose low bunk is fixed for another moves to one that she can have"
     "Imani Ngowi,2,,,,,Tembo,2,Tembo,1",
     "Pendo Shayo,2,,,,,Twiga,2,,",
   ])
+  expected = Printed {
+    rooms: """
+      Room Tembo (ground floor)
+        bed 1  low   Imani Ngowi  year 2
+        bed 2  high  -
+
+      Room Twiga
+        bed 1  low   Asha Juma    year 2
+        bed 2  high  Pendo Shayo  year 2
+      """,
+    room_changes: ["Asha Juma  from Tembo to Twiga"],
+    bed_changes: ["Imani Ngowi  from bed 2 to bed 1 in Tembo"],
+    fixed: ["Imani Ngowi  in Tembo, bed 1"],
+  }
+
   with_tool(() => {
-    expect Sheets { pupils }.run("--moves 0") == printed(
-      ["Imani Ngowi  year 2", "-"],
-      ["Asha Juma    year 2", "Pendo Shayo  year 2"],
-      [
-        "Settled girls who change rooms: 1\n  Asha Juma  from Tembo to Twiga",
-        "Settled girls who only change beds: 1\n  Imani Ngowi  from bed 2 to bed 1 in Tembo",
-        "Girls fixed by the matron: 1\n  Imani Ngowi  in Tembo, bed 1",
-      ],
-    )
+    expect Sheets { pupils }.run("--moves 0") == expected.result()
   })
 }
 
@@ -485,15 +493,22 @@ test "a newcomer who is fixed away from the senior is reported, and --save keeps
     "Pendo Shayo,4,,,,,Twiga,2,,",
     "Neema Mbwambo,1,new,,,,,,Tembo,2",
   ])
+  expected = Printed {
+    rooms: """
+      Room Tembo (ground floor)
+        bed 1  low   Imani Ngowi    year 2
+        bed 2  high  Neema Mbwambo  year 1, new
+
+      Room Twiga
+        bed 1  low   Asha Juma    year 4
+        bed 2  high  Pendo Shayo  year 4
+      """,
+    without_senior: ["Room Tembo  Neema Mbwambo"],
+    fixed: ["Asha Juma      in Twiga", "Neema Mbwambo  in Tembo, bed 2"],
+  }
+
   with_tool(() => {
-    expect Sheets { pupils }.run("--save next") == printed(
-      ["Imani Ngowi    year 2", "Neema Mbwambo  year 1, new"],
-      ["Asha Juma    year 4", "Pendo Shayo  year 4"],
-      [
-        "Rooms with newcomers who have no senior: 1\n  Room Tembo  Neema Mbwambo",
-        "Girls fixed by the matron: 2\n  Asha Juma      in Twiga\n  Neema Mbwambo  in Tembo, bed 2",
-      ],
-    )
+    expect Sheets { pupils }.run("--save next") == expected.result()
     expect read_file("next") == read_file("pupils")?.replace("new,,,,,,", "new,,,,Tembo,2,")
   })
 }
@@ -528,13 +543,6 @@ test "if there's no plan, the message counts only open beds" with scenarios {
   })
 }
 
-fn friends_section(rows: [Text]) -> Text {
-  "\nFriends who asked to share: {rows.size}\n  {rows.join("\n  ")}\n"
-}
-
-// Asha and Imani are settled in Tembo, and Pendo and Saida in Twiga.
-const settled_tembo: List<Text> = ["Asha Juma    year 2", "Imani Ngowi  year 2"]
-const settled_twiga: List<Text> = ["Pendo Shayo  year 2", "Saida Ally   year 2"]
 const asha_and_pendo = "Asha Juma (Tembo)  and Pendo Shayo (Twiga)"
 
 test "parted friends are posted as waiting, and a wish that isn't returned is left out"
@@ -545,18 +553,16 @@ test "parted friends are posted as waiting, and a wish that isn't returned is le
     "Pendo Shayo,2,,,,Asha Juma,Twiga,1,,",
     "Saida Ally,2,,,,Imani Ngowi,Twiga,2,,",
   ])
-  expected = printed(
-    settled_tembo,
-    settled_twiga,
-    [
-      "Girls with someone they wished for: 0 of 3 (0 with their first wish)",
-      "Pairs who would both rather be together: 1\n  {asha_and_pendo}",
-    ],
-    friends_section(["{asha_and_pendo}  waiting"]),
-  )
+  expected = Printed {
+    rooms: settled_rooms,
+    friends: ["{asha_and_pendo}  waiting"],
+    wishes_met: "0 of 3 (0 with their first wish)",
+    rather_together: [asha_and_pendo],
+  }
+
   with_tool(() => {
-    expect Sheets { pupils }.run("--moves 0 --post wall") == expected
-    expect read_file("wall") == expected.stdout.cut_text("\nREPORT").0
+    expect Sheets { pupils }.run("--moves 0 --post wall") == expected.result()
+    expect read_file("wall") == expected.wall()
   })
 }
 
@@ -570,18 +576,16 @@ test "friends cannot share if one is fixed upstairs and the other needs the grou
   ])
   first = "Asha Juma (Tembo)    and Pendo Shayo (Twiga)"
   second = "Imani Ngowi (Tembo)  and Saida Ally (Twiga)"
+  expected = Printed {
+    rooms: settled_rooms,
+    friends: ["{first}  cannot share", "{second}   waiting"],
+    wishes_met: "0 of 4 (0 with their first wish)",
+    rather_together: [first, second],
+    fixed: ["Pendo Shayo  in Twiga"],
+  }
+
   with_tool(() => {
-    expect Sheets { pupils }.run("--moves 0")
-      == printed(
-        settled_tembo,
-        settled_twiga,
-        [
-          "Girls with someone they wished for: 0 of 4 (0 with their first wish)",
-          "Pairs who would both rather be together: 2\n  {first}\n  {second}",
-          "Girls fixed by the matron: 1\n  Pendo Shayo  in Twiga",
-        ],
-        friends_section(["{first}  cannot share", "{second}   waiting"]),
-      )
+    expect Sheets { pupils }.run("--moves 0") == expected.result()
   })
 }
 
@@ -603,17 +607,24 @@ test "friends who both need a low bunk cannot share unless a room has two that a
     Pendo Shayo,2,,,low,Asha Juma,Twiga,1,,
     Saida Ally,2,,,,,Twiga,2,,
     """
+  expected = Printed {
+    rooms: """
+      Room Tembo (ground floor)
+        bed 1  low   Asha Juma    year 2
+        bed 2  high  Imani Ngowi  year 2
+        bed 3  low   {occupant}
+
+      Room Twiga
+        bed 1  low   Pendo Shayo  year 2
+        bed 2  high  Saida Ally   year 2
+      """,
+    friends: ["{asha_and_pendo}  {ending}"],
+    wishes_met: "0 of 2 (0 with their first wish)",
+    rather_together: [asha_and_pendo],
+  }
+
   with_tool(() => {
-    expect Sheets { beds: building, pupils: roll }.run("--moves 0")
-      == printed(
-        [settled_tembo[0], "{settled_tembo[1]}\n  bed 3  low   {occupant}"],
-        settled_twiga,
-        [
-          "Girls with someone they wished for: 0 of 2 (0 with their first wish)",
-          "Pairs who would both rather be together: 1\n  {asha_and_pendo}",
-        ],
-        friends_section(["{asha_and_pendo}  {ending}"]),
-      )
+    expect Sheets { beds: building, pupils: roll }.run("--moves 0") == expected.result()
   })
 }
 
@@ -625,18 +636,16 @@ test "friends cannot share if one is fixed in the only bed there that suits the 
     "Pendo Shayo,2,,,low,Asha Juma,Twiga,1,,",
     "Saida Ally,2,,,,,Twiga,2,,",
   ])
+  expected = Printed {
+    rooms: settled_rooms,
+    friends: ["{asha_and_pendo}  cannot share"],
+    wishes_met: "0 of 2 (0 with their first wish)",
+    rather_together: [asha_and_pendo],
+    fixed: ["Asha Juma  in Tembo, bed 1"],
+  }
+
   with_tool(() => {
-    expect Sheets { pupils }.run("--moves 0")
-      == printed(
-        settled_tembo,
-        settled_twiga,
-        [
-          "Girls with someone they wished for: 0 of 2 (0 with their first wish)",
-          "Pairs who would both rather be together: 1\n  {asha_and_pendo}",
-          "Girls fixed by the matron: 1\n  Asha Juma  in Tembo, bed 1",
-        ],
-        friends_section(["{asha_and_pendo}  cannot share"]),
-      )
+    expect Sheets { pupils }.run("--moves 0") == expected.result()
   })
 }
 
@@ -649,19 +658,15 @@ test "another girl's fix leaves friends waiting, and their rows follow the sheet
   ])
   first = "Saida Ally (Twiga)  and Asha Juma (Tembo)"
   second = "Asha Juma (Tembo)   and Pendo Shayo (Twiga)"
-  with_tool(() => {
-    expect Sheets { pupils }.run()
-      == printed(
-        settled_tembo,
-        settled_twiga,
-        [
-          "Girls with someone they wished for: 0 of 3 (0 with their first wish)",
-          "Pairs who would both rather be together: 2\n  {first}\n  {second}",
-          "Girls fixed by the matron: 2\n  Asha Juma    in Tembo\n  Imani Ngowi  in Tembo",
-        ],
-        friends_section(["{first}    waiting", "{second}  waiting"]),
-      )
-  })
+  expected = Printed {
+    rooms: settled_rooms,
+    friends: ["{first}    waiting", "{second}  waiting"],
+    wishes_met: "0 of 3 (0 with their first wish)",
+    rather_together: [first, second],
+    fixed: ["Asha Juma    in Tembo", "Imani Ngowi  in Tembo"],
+  }
+
+  with_tool(() => { expect Sheets { pupils }.run() == expected.result() })
 }
 
 test "the section is left out if a friend has a higher wish in her room" with scenarios {
@@ -671,11 +676,14 @@ test "the section is left out if a friend has a higher wish in her room" with sc
     "Pendo Shayo,2,,,,Asha Juma,Twiga,1,,",
     "Saida Ally,2,,,,Imani Ngowi,Twiga,2,,",
   ])
+  expected = Printed {
+    rooms: settled_rooms,
+    wishes_met: "1 of 3 (1 with their first wish)",
+    other_wishes: [asha_and_pendo],
+  }
+
   with_tool(() => {
-    expect Sheets { pupils }.run("--moves 0") == printed(settled_tembo, settled_twiga, [
-      "Girls with someone they wished for: 1 of 3 (1 with their first wish)",
-      "Other mutual wishes not met, where one has a higher wish: 1\n  {asha_and_pendo}",
-    ])
+    expect Sheets { pupils }.run("--moves 0") == expected.result()
   })
 }
 
@@ -689,15 +697,16 @@ test "friends who are kept apart are posted as if they weren't, and still aren't
     "Pendo Shayo,2,,,{needs},Asha Juma,Twiga,1,,",
     "Saida Ally,2,,,,,Twiga,2,,",
   ])
+  expected = Printed {
+    rooms: settled_rooms,
+    friends: ["{asha_and_pendo}  {ending}"],
+    wishes_met: "0 of 2 (0 with their first wish)",
+  }
+
   with_tool(() => {
     expect Sheets { pupils }.run("--moves 0 --post without").exit_code == 0
     expect Sheets { pupils, apart: "pupil,apart from\n{request}\n" }.run("--moves 0 --post wall")
-      == printed(
-        settled_tembo,
-        settled_twiga,
-        ["Girls with someone they wished for: 0 of 2 (0 with their first wish)"],
-        friends_section(["{asha_and_pendo}  {ending}"]),
-      )
+      == expected.result()
     expect read_file("wall") == read_file("without")
   })
 }
@@ -789,11 +798,9 @@ fn dormitories(sizes: [(Text, Int)], rows: [Text], requests: Str) -> Sheets {
   }
 }
 
-// Returns the report's rows on who moves.
-fn moves_in(result: CommandResult) -> Text {
-  report = result.stdout
-  expect report.contains("who have no senior: none\n") and report.contains("change beds: none\n")
-  (report.cut_text("who change rooms: ").1 else "").cut_text("\n\n").0
+// These tests leave open who gets which bed, so they compare just the report.
+fn expect_moves(result: CommandResult, room_changes: [Text]) {
+  expect result.stdout.ends_with(Printed { rooms: "", room_changes }.report())
 }
 
 fn settled_in(room: Str, prefix: Str, count: Size) -> List<Text> {
@@ -806,21 +813,16 @@ const seven_of_tembo = "A1;A2;A3;A4;A5;A6;A7"
 test "a late girl who is kept from a group takes the empty bed elsewhere" with scenarios {
   set_time_limit(120s)
   rows = settled_in("Tembo", "A", 10) + settled_in("Twiga", "B", 29) + ["Neema,2"]
-  with_tool(() => {
-    expect moves_in(dormitories(tembo_and_twiga, rows, "Neema,{seven_of_tembo}").run("--moves 0"))
-      == "none"
-  })
+  sheets = dormitories(tembo_and_twiga, rows, "Neema,{seven_of_tembo}")
+  with_tool(() => expect_moves(sheets.run("--moves 0"), []))
 }
 
 test "a settled girl who is kept from her roommates is the only one to move" with scenarios {
   set_time_limit(120s)
   rows = settled_in("Tembo", "A", 10) + settled_in("Twiga", "B", 29)
+  sheets = dormitories(tembo_and_twiga, rows, "A10,{seven_of_tembo};A8")
   allowed = each(0, 20)
-  with_tool(() => {
-    expect moves_in(
-      dormitories(tembo_and_twiga, rows, "A10,{seven_of_tembo};A8").run("--moves {allowed}")
-    ) == "1\n  A10  from Tembo to Twiga"
-  })
+  with_tool(() => expect_moves(sheets.run("--moves {allowed}"), ["A10  from Tembo to Twiga"]))
 }
 
 test "a senior goes to the empty dormitory with the newcomers, and nobody else moves"
@@ -829,8 +831,6 @@ test "a senior goes to the empty dormitory with the newcomers, and nobody else m
   rows = ["Asha,4,senior,,,,Tembo,40"]
     + settled_in("Tembo", "Old", 20)
     + List.filled_by(29, girl => "New{girl + 1},1,new")
-  with_tool(() => {
-    expect moves_in(dormitories([("Tembo", 40), ("Twiga", 30)], rows, "").run())
-      == "1\n  Asha  from Tembo to Twiga"
-  })
+  sheets = dormitories([("Tembo", 40), ("Twiga", 30)], rows, "")
+  with_tool(() => expect_moves(sheets.run(), ["Asha  from Tembo to Twiga"]))
 }
