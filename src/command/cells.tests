@@ -1,0 +1,105 @@
+// Mistakes in a sheet's cells, stray quotes among them, and the notes in the confidential sheet.
+import server/scenarios { CommandResult, read_file, run_command, write_file }
+import /src/main { Printed, Sheets, new_term, stray_quote, three_girls, with_tool, with_villages }
+
+test "names the file and the row of a mistake" with scenarios {
+  with_tool(() => {
+    new_term.write()
+    expect run_command("none pupils apart")
+      == CommandResult { exit_code: 2, stderr: "roommates: none: no such file or folder\n" }
+    Sheets { ..new_term, beds: "room,floor,bed,bunk\nTembo,0,,low\n" }.expect_mistakes([
+      "beds, row 2: \"bed\" is blank",
+    ])
+  })
+}
+
+test "ditto marks that would hide a girl, a bed or a request stop the run" with scenarios {
+  (sheets, place) = each(
+    (with_villages("Moshi", "\"", "\""), "pupils, row 3"),
+    (
+      Sheets {
+        ..three_girls,
+        beds: "room,floor,bed,bunk,net\nTembo,ground,1,low,new\nTembo,ground,2,high,torn\nTwiga,1,1,low,\"\nTwiga,1,2,high,\"\n",
+      },
+      "beds, row 4",
+    ),
+    (
+      Sheets {
+        ..three_girls,
+        apart: "pupil,apart from,note\nPendo Shayo,Imani Ngowi;Asha Juma,\"\nImani Ngowi,Asha Juma,\"\n",
+      },
+      "apart, row 2",
+    ),
+    (
+      Sheets {
+        ..three_girls,
+        apart: "pupil,apart from,note\nPendo Shayo,Asha Juma,\"# asked by her aunt\nPendo Shayo,Asha Juma;Imani Ngowi,\"\n",
+      },
+      "apart, row 2",
+    ),
+  )
+  with_tool(() => sheets.expect_mistakes(["{place}: {stray_quote}"]))
+}
+
+test "stray quotes that would make headings of a request stop the run" with scenarios {
+  requests = each(
+    "pupil,apart from,\"note\nImani Ngowi\",Pendo Shayo\n",
+    "note,pupil,apart from,\"\n\",Imani Ngowi,Pendo Shayo\n,Imani Ngowi,Asha Juma\n",
+  )
+  sheets = Sheets { ..three_girls, apart: requests }
+  with_tool(() => sheets.expect_mistakes(["apart, row 1: {stray_quote}"]))
+}
+
+test "a cell with only a line break, or only a comma, is read and saved" with scenarios {
+  sheets = with_villages("\"Box 12\nMoshi\"", "\"Mwika, Moshi\"", "Same")
+  expected = Printed {
+    rooms: """
+      Room Tembo (ground floor)
+        bed 1  low   Imani Ngowi  year 2
+        bed 2  high  Pendo Shayo  year 2
+
+      Room Twiga
+        bed 1  low  Asha Juma  year 2
+      """,
+  }
+
+  with_tool(() => {
+    expect sheets.run("--post wall --save next") == expected.result()
+    expect read_file("next") == sheets.pupils
+  })
+}
+
+test "a note without # stops the run, since it may be a misspelled name" with scenarios {
+  (rows, row) = each(
+    ("Imani Ngowi,Pendo Shayo,Ahsa Jumma\n", 2),
+    ("Imani Ngowi,Pendo Shayo,\nPendo Shayo,Imani Ngowi,asked by her guardian\n", 3),
+  )
+  sheets = Sheets { ..three_girls, apart: "pupil,apart from,note\n{rows}" }
+  advice = "begin a note with #, or put ; between the names under \"apart from\""
+  with_tool(() => sheets.expect_mistakes(["apart, row {row}: {advice}"]))
+}
+
+test "a note with # may name any girl, and isn't a request" with scenarios {
+  requests = each(
+    "pupil,apart from,note\nImani Ngowi,Pendo Shayo, # reported by Asha Juma\n",
+    "note,pupil,apart from\n#asked by Mr Juma,Imani Ngowi,Pendo Shayo\n",
+  )
+  expected = Printed {
+    rooms: """
+      Room Tembo (ground floor)
+        bed 1  low   Imani Ngowi  year 2
+        bed 2  high  Asha Juma    year 2
+
+      Room Twiga
+        bed 1  low  Pendo Shayo  year 2
+      """,
+    room_changes: ["Pendo Shayo  from Tembo to Twiga", "Asha Juma    from Twiga to Tembo"],
+  }
+
+  with_tool(() => {
+    write_file("wall", "last term's lists")
+    expect Sheets { ..three_girls, apart: requests }.run("--post wall --save next")
+      == expected.result()
+    expect read_file("wall") == expected.wall()
+  })
+}

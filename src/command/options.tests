@@ -1,0 +1,96 @@
+// The command line, and what a run prints and writes.
+import server/scenarios { CommandResult, check_all_or_nothing, read_file, run_command, write_file }
+import /src/main { Printed, Sheets, new_term, with_tool }
+
+const new_term_printed = Printed {
+  rooms: """
+    Room Tembo (ground floor)
+      bed 1  low   Rehema  year 3
+      bed 2  high  -
+
+    Room Simba
+      bed 1  low   Zuri   year 1, new
+      bed 2  high  Asha   year 4, senior
+      bed 3  low   Neema  year 1, new
+    """,
+  friends: ["Asha (Simba)  and Rehema (Tembo)  waiting"],
+  wishes_met: "2 of 4 (2 with their first wish)",
+  rather_together: ["Asha (Simba)  and Rehema (Tembo)"],
+}
+
+test "prints the bed lists and the report" with scenarios {
+  with_tool(() => { expect new_term.run() == new_term_printed.result() })
+}
+
+test "the requests can't be left out" with scenarios {
+  with_tool(() => {
+    new_term.write()
+    result = run_command("beds pupils")
+    expect result.exit_code == 2 and result.stdout == "" and result.stderr.contains("APART")
+  })
+}
+
+test "--post writes the bed lists alone" with scenarios {
+  with_tool(() => {
+    expect new_term.run("--post wall") == new_term.run()
+    expect read_file("wall") == new_term_printed.wall()
+  })
+}
+
+test "a request that changes no bed leaves no trace on the posted lists" with scenarios {
+  sheets = Sheets { ..new_term, apart: "pupil,apart from,note\nRehema,Asha;Zuri,# a quarrel\n" }
+  with_tool(() => {
+    expect not sheets.run("--post wall").stdout.contains("quarrel")
+    expect read_file("wall") == new_term_printed.wall()
+  })
+}
+
+test "--save settles the girls, so that a late arrival moves nobody" with scenarios {
+  with_tool(() => {
+    expect new_term.run("--save next").exit_code == 0
+    saved = read_file("next") else panic("it was saved")
+    expect saved
+      == new_term.pupils.replace("Zuri,,", "Zuri,Simba,3").replace("Neema,,", "Neema,Simba,1")
+    write_file("next", "{saved}\nImani,2,,,,Asha\n")
+    expect run_command("beds next apart --moves 0 --post wall").exit_code == 0
+    expect read_file("wall") == new_term_printed.wall().replace("high  -", "high  Imani   year 2")
+  })
+}
+
+test "an output never overwrites an input" with scenarios {
+  input = each("beds", "pupils", "apart")
+  option = each("--post", "--save")
+  with_tool(() => {
+    new_term.write()
+    before = read_file(input)
+    expect run_command("beds pupils apart {option} ./{input}") == CommandResult {
+      exit_code: 2,
+      stderr: "roommates: ./{input} is named twice, and would be overwritten\n",
+    }
+
+    expect read_file(input) == before
+  })
+}
+
+test "the file for the wall never gets the pupils' sheet" with scenarios {
+  with_tool(() => {
+    expect new_term.run("--post out --save ./out").exit_code == 2
+    expect read_file("out") == new_term_printed.wall()
+  })
+}
+
+test "a file that can't be written is reported" with scenarios {
+  with_tool(() => {
+    expect new_term.run("--post missing/wall")
+      == CommandResult { exit_code: 3, stderr: "roommates: missing/wall: no such file or folder\n" }
+  })
+}
+
+test "whatever fails, the saved sheet is the old one or the new one" with scenarios {
+  was_saved = each(true, false)
+  with_tool(() => {
+    new_term.write()
+    if was_saved { write_file("next", "last term's sheet") }
+    check_all_or_nothing("beds pupils apart --save next")
+  })
+}
