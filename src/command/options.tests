@@ -46,6 +46,20 @@ test "a request that changes no bed leaves no trace on the posted lists" with sc
 }
 
 test "--save settles the girls, so that a late arrival moves nobody" with scenarios {
+  with_late_girl = Printed {
+    ..new_term_printed,
+    rooms: """
+      Room Tembo (ground floor)
+        bed 1  low   Rehema  year 3
+        bed 2  high  Imani   year 2
+
+      Room Simba
+        bed 1  low   Zuri   year 1, new
+        bed 2  high  Asha   year 4, senior
+        bed 3  low   Neema  year 1, new
+      """,
+  }
+
   with_tool(() => {
     expect new_term.run("--save next").exit_code == 0
     saved = read_file("next") else panic("it was saved")
@@ -53,7 +67,7 @@ test "--save settles the girls, so that a late arrival moves nobody" with scenar
       == new_term.pupils.replace("Zuri,,", "Zuri,Simba,3").replace("Neema,,", "Neema,Simba,1")
     write_file("next", "{saved}\nImani,2,,,,Asha\n")
     expect run_command("beds next apart --moves 0 --post wall").exit_code == 0
-    expect read_file("wall") == new_term_printed.wall().replace("high  -", "high  Imani   year 2")
+    expect read_file("wall") == with_late_girl.wall()
   })
 }
 
