@@ -1,6 +1,36 @@
-// Mistakes in a sheet's cells, stray quotes among them, and the notes in the confidential sheet.
+// How a sheet's cells are read, with their mistakes, stray quotes and notes.
 import server/scenarios { CommandResult, read_file, run_command, write_file }
-import /src/main { Printed, Sheets, new_term, stray_quote, three_girls, with_tool, with_villages }
+import /src/main {
+  Printed, Sheets, new_term, pupils_of, stray_quote, three_girls, with_tool, with_villages,
+  without_fixes,
+}
+
+test "reads sheets with semicolons and CR LF, and names in any case and spacing" with scenarios {
+  sheets = Sheets {
+    beds: "room;floor;bed;bunk\r\nTembo;ground;1;low\r\nTembo;ground;2;high\r\nTwiga;1;1;low\r\nTwiga;1;2;high\r\n",
+    pupils: "\u{feff}Name;Year;Role;Study;Needs;Wishes;Room;Bed\r\n"
+      + "Asha Juma;2;;;Ground; pendo  SHAYO;Tembo;1\r\n"
+      + "Imani Ngowi;2;;;;;tembo;2\r\n"
+      + "Pendo Shayo;2;;;;asha juma;Twiga;1\r\n"
+      + "Saida Ally;2;;;;;Twiga;2\r\n",
+  }
+
+  expected = Printed {
+    rooms: """
+      Room Tembo (ground floor)
+        bed 1  low   Asha Juma    year 2
+        bed 2  high  Pendo Shayo  year 2
+
+      Room Twiga
+        bed 1  low   Imani Ngowi  year 2
+        bed 2  high  Saida Ally   year 2
+      """,
+    wishes_met: "2 of 2 (2 with their first wish)",
+    room_changes: ["Imani Ngowi  from Tembo to Twiga", "Pendo Shayo  from Twiga to Tembo"],
+  }
+
+  with_tool(() => { expect sheets.run() == expected.result() })
+}
 
 test "names the file and the row of a mistake" with scenarios {
   with_tool(() => {
@@ -11,6 +41,13 @@ test "names the file and the row of a mistake" with scenarios {
       "beds, row 2: \"bed\" is blank",
     ])
   })
+}
+
+test "a wish for a girl who isn't in the sheet stops the run" with scenarios {
+  rows: List<Text> = ["Asha Juma,2,,,,,Tembo,1", "Imani Ngowi,2,,,,Asha Juma;Rehema Mushi,Tembo,2"]
+  sheets = Sheets { pupils: pupils_of(rows, without_fixes) }
+  why = "she wishes for \"Rehema Mushi\", but no pupil has that name"
+  with_tool(() => sheets.expect_mistakes(["pupils, row 3: {why}"]))
 }
 
 test "ditto marks that would hide a girl, a bed or a request stop the run" with scenarios {

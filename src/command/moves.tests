@@ -12,6 +12,43 @@ test "--moves limits how many settled girls are moved for their wishes" with sce
   })
 }
 
+test "a late girl may take a low bunk from a roommate who doesn't need it" with scenarios {
+  rows: List<Text> = [
+    "Asha Juma,2,,,,,Tembo,1",
+    "Imani Ngowi,2,,,,Neema Mbwambo,Tembo,2",
+    "Pendo Shayo,2,,,,,Twiga,2",
+    "Neema Mbwambo,2,,,low,Imani Ngowi,,",
+  ]
+  sheets = Sheets {
+    beds: """
+      room,floor,bed,bunk
+      Tembo,ground,1,low
+      Tembo,ground,2,high
+      Tembo,ground,3,high
+      Twiga,1,1,low
+      Twiga,1,2,high
+      """,
+    pupils: pupils_of(rows, without_fixes),
+  }
+
+  expected = Printed {
+    rooms: """
+      Room Tembo (ground floor)
+        bed 1  low   Neema Mbwambo  year 2
+        bed 2  high  Imani Ngowi    year 2
+        bed 3  high  Asha Juma      year 2
+
+      Room Twiga
+        bed 1  low   -
+        bed 2  high  Pendo Shayo  year 2
+      """,
+    wishes_met: "2 of 2 (2 with their first wish)",
+    bed_changes: ["Asha Juma  from bed 1 to bed 3 in Tembo"],
+  }
+
+  with_tool(() => { expect sheets.run("--moves 0") == expected.result() })
+}
+
 // Every bed is a low bunk on the ground floor.
 fn dormitories(sizes: [(Text, Int)], rows: [Text], requests: Str) -> Sheets {
   beds =

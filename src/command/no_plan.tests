@@ -1,6 +1,6 @@
 // What the matron is told when no lists can be made.
 import server/scenarios { CommandResult }
-import /src/main { Sheets, new_term, pupils_of, three_beds, three_girls, with_tool }
+import /src/main { Sheets, new_term, pupils_of, three_beds, three_girls, with_tool, without_fixes }
 
 fn no_lists(why: Str) -> CommandResult {
   CommandResult { exit_code: 1, stderr: "roommates: no lists were made: {why}\n" }
@@ -13,6 +13,19 @@ test "prints no lists if a need or a request can't be met" with scenarios {
       == no_lists("these beds can't meet every need and every request to be kept apart")
     expect Sheets { ..feuding, pupils: "{feuding.pupils}\nImani,2,,,low;ground\n" }.run()
       == no_lists("2 girls need a low bunk on the ground floor, but the hostel has 1 such bed")
+  })
+}
+
+test "three girls who are all to be kept apart don't fit in two rooms" with scenarios {
+  rows: List<Text> = ["Asha Juma,2,,,,,,", "Imani Ngowi,2,,,,,,", "Pendo Shayo,2,,,,,,"]
+  sheets = Sheets {
+    pupils: pupils_of(rows, without_fixes),
+    apart: "pupil,apart from\nAsha Juma,Imani Ngowi;Pendo Shayo\nImani Ngowi,Pendo Shayo\n",
+  }
+
+  with_tool(() => {
+    expect sheets.run()
+      == no_lists("these beds can't meet every need and every request to be kept apart")
   })
 }
 

@@ -1,6 +1,6 @@
 // The command line, and what a run prints and writes.
 import server/scenarios { CommandResult, check_all_or_nothing, read_file, run_command, write_file }
-import /src/main { Printed, Sheets, new_term, with_tool }
+import /src/main { Printed, Sheets, new_term, pupils_of, with_tool, without_fixes }
 
 const new_term_printed = Printed {
   rooms: """
@@ -17,6 +17,8 @@ const new_term_printed = Printed {
   wishes_met: "2 of 4 (2 with their first wish)",
   rather_together: ["Asha (Simba)  and Rehema (Tembo)"],
 }
+
+const one_girl = Sheets { pupils: pupils_of(["Asha Juma,2,,,,,Tembo,1"], without_fixes) }
 
 test "prints the bed lists and the report" with scenarios {
   with_tool(() => { expect new_term.run() == new_term_printed.result() })
@@ -74,12 +76,13 @@ test "--save settles the girls, so that a late arrival moves nobody" with scenar
 test "an output never overwrites an input" with scenarios {
   input = each("beds", "pupils", "apart")
   option = each("--post", "--save")
+  (sheets, output) = each((new_term, "./{input}"), (one_girl, "{input}"))
   with_tool(() => {
-    new_term.write()
+    sheets.write()
     before = read_file(input)
-    expect run_command("beds pupils apart {option} ./{input}") == CommandResult {
+    expect run_command("beds pupils apart {option} {output}") == CommandResult {
       exit_code: 2,
-      stderr: "roommates: ./{input} is named twice, and would be overwritten\n",
+      stderr: "roommates: {output} is named twice, and would be overwritten\n",
     }
 
     expect read_file(input) == before
@@ -94,8 +97,9 @@ test "the file for the wall never gets the pupils' sheet" with scenarios {
 }
 
 test "a file that can't be written is reported" with scenarios {
+  sheets = each(new_term, one_girl)
   with_tool(() => {
-    expect new_term.run("--post missing/wall")
+    expect sheets.run("--post missing/wall")
       == CommandResult { exit_code: 3, stderr: "roommates: missing/wall: no such file or folder\n" }
   })
 }
