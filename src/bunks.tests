@@ -1,4 +1,4 @@
-import ./model { Variety }
+import ./cases { Variety }
 import ./samples { hostel_of, requests_of }
 
 fn beds_in(room: Str, pupils: [Text]) -> List<Size> {

@@ -1,4 +1,4 @@
-import ./model { Variety }
+import ./cases { Variety }
 
 test "the running cost is right after any changes" {
   case = each(Variety.small, Variety.matrons).case(each(0..150))

@@ -1,5 +1,5 @@
 import ./bunks
-import ./model { Variety }
+import ./cases { Variety }
 
 test "from the worst plan of a small hostel, it finds the fewest moves for the most seniors" {
   case = each(Variety.all).case(each(0..500))

@@ -1,5 +1,6 @@
 import random
-import ./model { Case, Variety }
+import ./cases { Variety }
+import ./model { Case }
 
 fn has_its_seniors(case: Case, posts: Posts, rooms: [Size]) -> Bool {
   var senior_years = List.filled(posts.years.size, 0)

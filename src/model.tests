@@ -1,105 +1,11 @@
-// Small random hostels, and a slow, obvious way to find every plan for one. It's written from the
-// spec, and shares only the table of points with the planner.
-import random
+// A slow, obvious way to find every plan for a small hostel. It's written from the spec, and shares
+// only the table of points with the planner.
 import ./apart { Requests }
 import ./hostel { Building, Hostel, Pupil }
 import ./points { Cost, Flaws }
 import ./samples { hostel_of, requests_of }
 
 pub data Case { hostel: Hostel, requests: Requests }
-
-// `requests` is the chance that one girl asks to be kept from another.
-data Mix {
-  rooms: Int,
-  beds_in_room: Int,
-  girls: Int,
-  requests: F64,
-  settled: F64,
-  closed: F64 = 0.0,
-  fixed: F64 = 0.0,
-}
-
-// Has up to 6 girls, and up to 4 rooms of up to 3 beds.
-pub fn small_case(seed: Int) -> Case {
-  random_case(seed, Mix { rooms: 4, beds_in_room: 3, girls: 6, requests: 0.08, settled: 0.5 })
-}
-
-// Most of its girls are settled, and so many are kept apart that few can move without another.
-pub fn tangled_case(seed: Int) -> Case {
-  random_case(seed, Mix { rooms: 3, beds_in_room: 5, girls: 7, requests: 0.15, settled: 0.8 })
-}
-
-// The matron has closed some of its beds, and fixed some of its girls.
-pub fn matrons_case(seed: Int) -> Case {
-  random_case(seed, Mix {
-    rooms: 4,
-    beds_in_room: 4,
-    girls: 6,
-    requests: 0.04,
-    settled: 0.7,
-    closed: 0.2,
-    fixed: 0.35,
-  })
-}
-
-pub type Variety = small | tangled | matrons
-
-pub fn Variety.case(self, seed: Int) -> Case {
-  match self {
-    :small => small_case(seed)
-    :tangled => tangled_case(seed)
-    :matrons => matrons_case(seed)
-  }
-}
-
-// Some tests rely on particular seeds, so nothing is drawn for what a mix never has.
-pub fn happens(edit rng: random.Rng, chance: F64) -> Bool { chance > 0.0 and rng.chance(chance) }
-
-fn random_case(seed: Int, mix: Mix) -> Case {
-  var rng = random.new(seed), rooms = "", homes = List<Text>()
-  for room in 0..1 + rng.below(mix.rooms) {
-    letters = if rng.chance(0.5) { "LH" } else { "lh" }
-    for bed in 0..1 + rng.below(mix.beds_in_room) {
-      at = rng.below(2)
-      rooms.add(letters[at..at + 1])
-      if happens(edit rng, mix.closed) { rooms.add("x") }
-      homes.push("R{room},{bed + 1}")
-    }
-
-    rooms.add(" ")
-  }
-
-  rng.shuffle(edit homes)
-  count = max(0, min(mix.girls, homes.size - rooms.count("x") + 1) - rng.below(3))
-  var pupils = List<Text>(), rows = List<Text>()
-  for girl in 0..count {
-    role = pick(edit rng, ["new", "senior", ""])
-    study = pick(edit rng, ["", "19:00-21:00", "20:00-23:00"])
-    needs = pick(edit rng, ["", "", "", "", "", "", "", "low", "ground", "low;ground"])
-    others = List.filled_by(count, other => other).filter(other => other != girl)
-    wishes = rng.sample(others, rng.below(others.size + 1)).map(other => "G{other}").join(";")
-    home: Text = if girl < homes.size and rng.chance(mix.settled) { homes[girl] } else { "," }
-    pupils.push("G{girl},{1 + rng.below(4)},{role},{study},{needs},{wishes},{home}")
-    for other in others {
-      if rng.chance(mix.requests) { rows.push("G{girl},G{other}") }
-    }
-  }
-
-  // Fixes and requests that are mistakes never reach the planner, and have tests of their own.
-  for girl in 0..count {
-    if not happens(edit rng, mix.fixed) { continue }
-    place = pick(edit rng, homes)
-    var tried = copy pupils
-    tried[girl].add(",{if rng.chance(0.5) { place[..] } else { place.cut(',').0 }}")
-    _ = requests_of(hostel_of(rooms, tried), rows) catch _ { continue }
-    pupils = tried
-  }
-
-  hostel = hostel_of(rooms, pupils)
-  Case { requests: requests_of(hostel, rows), hostel }
-}
-
-fn pick(edit rng: random.Rng, words: [Text]) -> Text { words[rng.below(words.size)] }
 
 // Whether these beds suit the first girls, as many as there are beds.
 pub fn Case.allows(self, beds: [Size]) -> Bool {

@@ -1,9 +1,12 @@
 import random
 import ./apart
 import ./beds_sheet
+import ./cases {
+  Variety, dormitories_with_a_plan, full_hostel_with_a_flawless_plan, full_hostel_with_a_plan,
+  small_case, tangled_case, with_late_girl,
+}
 import ./findings
-import ./hostel { Pupil }
-import ./model { Case, Variety, happens, small_case, tangled_case }
+import ./model { Case }
 import ./posted
 import ./pupils_sheet
 import ./report
@@ -24,48 +27,6 @@ test "finds a plan whenever there is one" {
   }
 
   expect made.beds.size == case.hostel.pupils.size and case.allows(made.beds)
-}
-
-// Returns the cells that fix a girl in this room, or in this bed of it, if she's to be fixed.
-fn drawn_fix(edit rng: random.Rng, chance: F64, room: Int, bed: Int) -> Text {
-  if not happens(edit rng, chance) { return "" }
-  if rng.chance(0.5) { "R{room}" } else { "R{room},{bed + 1}" }
-}
-
-// Puts a girl in every open bed, and then gives them many needs and requests which that plan meets.
-// `strictness` is the chance that a girl is fixed where that plan has her, or that a room has a
-// closed bed.
-fn full_hostel_with_a_plan(seed: Int, strictness: F64) -> Case {
-  var rng = random.new(seed), rooms = "", pupils = List<Text>(), room_of = List<Int>()
-  for room in 0..4 + rng.below(8) {
-    is_ground = rng.chance(0.4)
-    for bed in 0..1 + rng.below(6) {
-      is_low = rng.chance(0.5)
-      letter = if is_low { "l" } else { "h" }
-      rooms.add(if is_ground { letter.upper_ascii() } else { letter })
-      low = if is_low and rng.chance(0.6) { "low" } else { "" }
-      ground = if is_ground and rng.chance(0.5) { "ground" } else { "" }
-      fix = drawn_fix(edit rng, strictness, room, bed)
-      pupils.push("G{pupils.size},2,,,{low};{ground},,R{rng.below(4)},,{fix}")
-      room_of.push(room)
-    }
-
-    if happens(edit rng, strictness) {
-      rooms.add(if is_ground { "Lx" } else { "lx" })
-    }
-
-    rooms.add(" ")
-  }
-
-  var rows = List<Text>()
-  for _ in 0..rng.below(3 * pupils.size) {
-    (girl, other) = (rng.below(pupils.size), rng.below(pupils.size))
-    if room_of[girl] != room_of[other] { rows.push("G{girl},G{other}") }
-  }
-
-  rng.shuffle(edit pupils)
-  hostel = hostel_of(rooms, pupils)
-  Case { requests: requests_of(hostel, rows), hostel }
 }
 
 // The claims would let it give up, or panic, on every hostel.
@@ -294,38 +255,6 @@ test "nobody is moved when the newcomers can all go to the seniors" {
   expect rooms[..12].all(room => room == 0) and rooms[12] == 1 and rooms[16] == 2
 }
 
-// Fills every bed, and only puts newcomers in rooms with a senior. Then it takes away the rooms of
-// the newcomers and of some others. So there's a plan that lacks no senior and moves nobody.
-fn full_hostel_with_a_flawless_plan(seed: Int, strictness: F64 = 0.0) -> Case {
-  var rng = random.new(seed), rooms = "", pupils = List<Text>()
-  sizes = List.filled_by(3 + rng.below(2), _ => 4 + 4 * rng.below(3))
-  for room, size in sizes {
-    rooms.add("{"lh".repeat(size / 2)}{if happens(edit rng, strictness) { "lx" } else { "" }} ")
-    has_senior = room > 0 and rng.chance(0.8)
-    senior_year = 2 + rng.below(4)
-    for bed in 0..size {
-      girl = pupils.size
-      friend = (girl + 1 + rng.below(sizes.sum() - 1)) % sizes.sum()
-      need = if bed % 2 == 0 and rng.chance(0.3) { "low" } else { "" }
-      home: Text = if rng.chance(0.7) { "R{room}" } else { "" }
-      fix = drawn_fix(edit rng, strictness, room, bed)
-      pupils.push(
-        if has_senior and bed == 0 {
-          "G{girl},{senior_year},senior,,{need},G{friend},{home},,{fix}"
-        } else if has_senior and rng.chance(0.8) {
-          "G{girl},{1 + rng.below(senior_year - 1)},new,,{need},G{friend},,,{fix}"
-        } else {
-          "G{girl},3,,,{need},G{friend},{home},,{fix}"
-        }
-      )
-    }
-  }
-
-  rng.shuffle(edit pupils)
-  hostel = hostel_of(rooms, pupils)
-  Case { requests: requests_of(hostel, []), hostel }
-}
-
 test "in a full hostel, nobody is moved or lacks a senior if there's no need" {
   set_time_limit(120s)
   case = full_hostel_with_a_flawless_plan(each(0..40))
@@ -351,75 +280,12 @@ test "six dormitories with three seniors take eight moves" {
   expect harm(case, make_plan(case.hostel, case.requests, 7).beds, 0) == (0, 8)
 }
 
-// Draws a plan for a few dormitories, in which every newcomer has a senior. Then it says that some
-// seniors live elsewhere, and that some girls are late or live among a group whom they're kept
-// from. Returns the hostel, and how many girls that plan moves.
-fn dormitories_with_a_plan(seed: Int, has_seniors: Bool, loners: Size) -> (Case, Int) {
-  var rng = random.new(seed), rooms = "", room_of = List<Int>(), has_low = List<Bool>()
-  var roles = List<Text>(), homes = List<Int?>()
-  count = 2 + rng.below(2)
-  for room in 0..count {
-    size = 10 * (1 + rng.below(4))
-    rooms.add("{(if room == 0 { "LH" } else { "lh" }).repeat(size / 2)} ")
-    senior_year = if has_seniors and room > 0 { 4 + 2 * rng.below(2) } else { 0 }
-    for bed in 0..size - rng.below(if has_seniors and room == 0 { size / 2 } else { 3 }) {
-      if senior_year > 0 and bed == 0 {
-        roles.push("{senior_year},senior")
-        homes.push(rng.below(count))
-      } else if senior_year > 0 and rng.chance(0.95) {
-        roles.push("{if rng.chance(0.2) { senior_year - 1 } else { 1 }},new")
-        homes.push(none)
-      } else {
-        roles.push("2,")
-        homes.push(room)
-      }
-
-      room_of.push(room)
-      has_low.push(bed % 2 == 0)
-    }
-  }
-
-  girls = List.filled_by(room_of.size, girl => girl)
-  var rows = List<Text>()
-  for loner in rng.sample(girls, loners) {
-    other_room = (room_of[loner] + 1 + rng.below(count - 1)) % count
-    homes[loner] = if rng.chance(0.5) { other_room } else { none }
-    for other in rng.sample(girls.filter(girl => room_of[girl] == other_room), 12) {
-      rows.push("G{loner},G{other}")
-    }
-  }
-
-  var pupils = girls.map(girl => {
-    low = if has_low[girl] and rng.chance(0.2) { "low" } else { "" }
-    ground = if room_of[girl] == 0 and rng.chance(0.1) { "ground" } else { "" }
-    friend = (girl + 1 + rng.below(girls.size - 1)) % girls.size
-    home = homes[girl].map(room => "R{room}") else ""
-    "G{girl},{roles[girl]},,{low};{ground},G{friend},{home}"
-  })
-
-  rng.shuffle(edit pupils)
-  hostel = hostel_of(rooms, pupils)
-  moves = girls.count(girl => homes[girl] is some(home) and home != room_of[girl])
-  (Case { requests: requests_of(hostel, rows), hostel }, moves)
-}
-
 test "in large dormitories, requests and seniors move no more girls than a known plan does" {
   set_time_limit(120s)
   (has_seniors, loners) = each((false, 1), (false, 3), (true, 0), (true, 2))
   (case, enough) = dormitories_with_a_plan(each(0..40), has_seniors, loners)
   made = make_plan(case.hostel, case.requests, 0, rounds: 100)
   expect harm(case, made.beds, enough) == (0, 0)
-}
-
-// Settles the girls in these beds, but for one who comes late.
-fn with_late_girl(case: Case, beds: [Size], late: Size) -> Case {
-  pupils = List.filled_by(beds.size, girl => Pupil {
-    ..case.hostel.pupils[girl],
-    home_room: if girl == late { none } else { case.hostel.beds[beds[girl]].room },
-    home_bed: if girl == late { none } else { beds[girl] },
-  })
-
-  Case { hostel: case.with_pupils(pupils), requests: case.requests }
 }
 
 // With no rounds, this can't be left to the luck of the search.

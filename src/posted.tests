@@ -1,6 +1,7 @@
 import random
 import ./beds_sheet
-import ./model { Case, Variety }
+import ./cases { Variety }
+import ./model { Case }
 import ./plan as plans
 import ./pupils_sheet
 import ./samples { beds_text, pupils_text, requests_of }

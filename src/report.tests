@@ -1,4 +1,5 @@
-import ./model { Case, Variety }
+import ./cases { Variety }
+import ./model { Case }
 import ./plan as plans
 import ./samples { hostel_of, requests_of }
 

@@ -1,4 +1,4 @@
-import ./model { Variety }
+import ./cases { Variety }
 import ./samples { hostel_of }
 
 // Each girl is given as her needs and her fixed place. Their order mustn't matter.

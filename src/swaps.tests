@@ -1,5 +1,5 @@
 import ./bunks
-import ./model { Variety }
+import ./cases { Variety }
 
 test "a change keeps the rules, and one that's refused changes nothing" {
   seed = each(0..150)
