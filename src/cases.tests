@@ -3,9 +3,12 @@
 import random
 import ./hostel { Pupil }
 import ./model { Case }
-import ./samples { hostel_of, requests_of }
 
-// `requests` is the chance that one girl asks to be kept from another.
+// These hostels are small enough for the model to find every plan.
+pub type Variety = small | tangled | matrons
+
+// The numbers are the most that a hostel has. `requests` is the chance that one girl asks to be
+// kept from another.
 data Mix {
   rooms: Int,
   beds_in_room: Int,
@@ -16,43 +19,28 @@ data Mix {
   fixed: F64 = 0.0,
 }
 
-// Has up to 6 girls, and up to 4 rooms of up to 3 beds.
-pub fn small_case(seed: Int) -> Case {
-  random_case(seed, Mix { rooms: 4, beds_in_room: 3, girls: 6, requests: 0.08, settled: 0.5 })
-}
-
-// Most of its girls are settled, and so many are kept apart that few can move without another.
-pub fn tangled_case(seed: Int) -> Case {
-  random_case(seed, Mix { rooms: 3, beds_in_room: 5, girls: 7, requests: 0.15, settled: 0.8 })
-}
-
-// The matron has closed some of its beds, and fixed some of its girls.
-pub fn matrons_case(seed: Int) -> Case {
-  random_case(seed, Mix {
-    rooms: 4,
-    beds_in_room: 4,
-    girls: 6,
-    requests: 0.04,
-    settled: 0.7,
-    closed: 0.2,
-    fixed: 0.35,
-  })
-}
-
-pub type Variety = small | tangled | matrons
-
-pub fn Variety.case(self, seed: Int) -> Case {
+fn Variety.mix(self) -> Mix {
   match self {
-    :small => small_case(seed)
-    :tangled => tangled_case(seed)
-    :matrons => matrons_case(seed)
+    :small => Mix { rooms: 4, beds_in_room: 3, girls: 6, requests: 0.08, settled: 0.5 }
+
+    // Most of its girls are settled, and so many are kept apart that few can move without another.
+    :tangled => Mix { rooms: 3, beds_in_room: 5, girls: 7, requests: 0.15, settled: 0.8 }
+
+    // The matron has closed some of its beds, and fixed some of its girls.
+    :matrons => Mix {
+      rooms: 4,
+      beds_in_room: 4,
+      girls: 6,
+      requests: 0.04,
+      settled: 0.7,
+      closed: 0.2,
+      fixed: 0.35,
+    }
   }
 }
 
-// Some tests rely on particular seeds, so nothing is drawn for what a mix never has.
-fn happens(edit rng: random.Rng, chance: F64) -> Bool { chance > 0.0 and rng.chance(chance) }
-
-fn random_case(seed: Int, mix: Mix) -> Case {
+pub fn Variety.case(self, seed: Int) -> Case {
+  mix = @mix()
   var rng = random.new(seed), rooms = "", homes = List<Text>()
   for room in 0..1 + rng.below(mix.rooms) {
     letters = if rng.chance(0.5) { "LH" } else { "lh" }
@@ -88,13 +76,15 @@ fn random_case(seed: Int, mix: Mix) -> Case {
     place = pick(edit rng, homes)
     var tried = copy pupils
     tried[girl].add(",{if rng.chance(0.5) { place[..] } else { place.cut(',').0 }}")
-    _ = requests_of(hostel_of(rooms, tried), rows) catch _ { continue }
+    _ = Case(rooms, tried, rows) catch _ { continue }
     pupils = tried
   }
 
-  hostel = hostel_of(rooms, pupils)
-  Case { requests: requests_of(hostel, rows), hostel }
+  Case(rooms, pupils, rows)
 }
+
+// Draws nothing for what a hostel never has, so that a new chance leaves the old hostels alone.
+fn happens(edit rng: random.Rng, chance: F64) -> Bool { chance > 0.0 and rng.chance(chance) }
 
 fn pick(edit rng: random.Rng, words: [Text]) -> Text { words[rng.below(words.size)] }
 
@@ -136,8 +126,7 @@ pub fn full_hostel_with_a_plan(seed: Int, strictness: F64) -> Case {
   }
 
   rng.shuffle(edit pupils)
-  hostel = hostel_of(rooms, pupils)
-  Case { requests: requests_of(hostel, rows), hostel }
+  Case(rooms, pupils, rows)
 }
 
 // Fills every bed, and only puts newcomers in rooms with a senior. Then it takes away the rooms of
@@ -168,8 +157,7 @@ pub fn full_hostel_with_a_flawless_plan(seed: Int, strictness: F64 = 0.0) -> Cas
   }
 
   rng.shuffle(edit pupils)
-  hostel = hostel_of(rooms, pupils)
-  Case { requests: requests_of(hostel, []), hostel }
+  Case(rooms, pupils)
 }
 
 // Draws a plan for a few dormitories, in which every newcomer has a senior. Then it says that some
@@ -219,9 +207,8 @@ pub fn dormitories_with_a_plan(seed: Int, has_seniors: Bool, loners: Size) -> (C
   })
 
   rng.shuffle(edit pupils)
-  hostel = hostel_of(rooms, pupils)
   moves = girls.count(girl => homes[girl] is some(home) and home != room_of[girl])
-  (Case { requests: requests_of(hostel, rows), hostel }, moves)
+  (Case(rooms, pupils, rows), moves)
 }
 
 // Settles the girls in these beds, but for one who comes late.
@@ -232,5 +219,5 @@ pub fn with_late_girl(case: Case, beds: [Size], late: Size) -> Case {
     home_bed: if girl == late { none } else { beds[girl] },
   })
 
-  Case { hostel: case.with_pupils(pupils), requests: case.requests }
+  case.with_pupils(pupils, case.requests)
 }

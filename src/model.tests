@@ -7,6 +7,12 @@ import ./samples { hostel_of, requests_of }
 
 pub data Case { hostel: Hostel, requests: Requests }
 
+// The rooms, the pupils' rows and the requests' rows are written as samples.tests says.
+pub fn Case.new(rooms: Str, pupils: [Text], requests: [Text] = []) -> Case {
+  hostel = hostel_of(rooms, pupils)
+  Case { requests: requests_of(hostel, requests), hostel }
+}
+
 // Whether these beds suit the first girls, as many as there are beds.
 pub fn Case.allows(self, beds: [Size]) -> Bool {
   for girl, number in beds {
@@ -44,10 +50,10 @@ fn Case.add_plans(self, edit beds: List<Size>, edit by_rooms: Map<List<Size>, Li
 
   // Of a room's free beds, one low and one high are enough to try, besides any that's fixed.
   var tried = Set<(Size, Bool)>()
-  for bed, kind in @hostel.beds {
-    if beds.has(bed) or kind.is_closed { continue }
-    if not @is_fixed(bed) and not tried.add((kind.room, kind.is_low)) { continue }
-    beds.push(bed)
+  for number, bed in @hostel.beds {
+    if beds.has(number) or bed.is_closed { continue }
+    if not @is_fixed(number) and not tried.add((bed.room, bed.is_low)) { continue }
+    beds.push(number)
     @add_plans(edit beds, edit by_rooms)
     _ = beds.pop()
   }
@@ -59,17 +65,18 @@ pub fn Case.ranks_above_roommates(self, rooms: [Size], girl: Size, friend: Size)
   wishes[..rank + 1].all(wish => rooms[wish] != rooms[girl])
 }
 
-pub fn Case.with_pupils(self, take pupils: List<Pupil>) -> Hostel {
+// Returns the same rooms and beds, with other girls in them.
+pub fn Case.with_pupils(self, take pupils: List<Pupil>, take requests: Requests) -> Case {
   var building = Building()
   for room in @hostel.rooms { building.add_room(room.name, room.is_ground) }
   for bed in @hostel.beds { building.add_bed(bed) }
-  Hostel(building, pupils)
+  Case { hostel: Hostel(building, pupils), requests }
 }
 
 // Whether some plan has these two in one room, once the other girls and the requests are gone.
 pub fn Case.could_share(self, girl: Size, friend: Size) -> Bool {
-  hostel = @with_pupils([girl, friend].map(it => Pupil { ..@hostel.pupils[it], wishes: [] }))
-  alone = Case { requests: requests_of(hostel, []), hostel }
+  two = [girl, friend].map(it => Pupil { ..@hostel.pupils[it], wishes: [] })
+  alone = @with_pupils(two, requests_of(@hostel, []))
   alone.every_plan().any(beds => @hostel.beds[beds[0]].room == @hostel.beds[beds[1]].room)
 }
 

@@ -3,19 +3,18 @@ import ./apart
 import ./beds_sheet
 import ./cases {
   Variety, dormitories_with_a_plan, full_hostel_with_a_flawless_plan, full_hostel_with_a_plan,
-  small_case, tangled_case, with_late_girl,
+  with_late_girl,
 }
 import ./findings
 import ./model { Case }
 import ./posted
 import ./pupils_sheet
 import ./report
-import ./samples { beds_text, hostel_of, pupils_text, requests_of }
+import ./samples { beds_text, hostel_of, pupils_text }
 
 fn rooms_for(rooms: Str, pupils: [Text], rows: [Text] = [], moves: Size = 2) -> List<Size> {
-  hostel = hostel_of(rooms, pupils)
-  made = make_plan(hostel, requests_of(hostel, rows), moves)
-  made.beds.map(bed => hostel.beds[bed].room)
+  case = Case(rooms, pupils, rows)
+  case.rooms(make_plan(case.hostel, case.requests, moves).beds)
 }
 
 test "finds a plan whenever there is one" {
@@ -107,7 +106,7 @@ test "girls whom requests tie together are moved as one, and no more than is nee
 // Exchanges and rotations alone miss the best plan for these, and for two they miss a senior.
 test "a tangled hostel gets the best plan there is" {
   seed = each(1355, 3371, 7551, 10339, 11106, 18866, 20870, 22001, 22543)
-  case = tangled_case(seed)
+  case = Variety.tangled.case(seed)
   moves = seed % 3
   lowest = case.every_plan().map(beds => case.cost(beds, moves)).min()
   expect lowest == case.cost(make_plan(case.hostel, case.requests, moves).beds, moves)
@@ -129,9 +128,14 @@ test "no newcomer lacks a senior needlessly, and nobody is moved beyond the allo
 // The search once missed a senior for the first of these, and the best plan for the rest. It still
 // misses that for 6647 and 11768.
 test "where the search is weakest, it only loses what matters less than seniors and the allowance" {
-  (seed, is_tangled) =
-    each((22660, false), (6647, true), (6911, true), (11768, false), (20708, false))
-  case = if is_tangled { tangled_case(seed) } else { small_case(seed) }
+  (variety, seed) = each(
+    (Variety.small, 22660),
+    (Variety.tangled, 6647),
+    (Variety.tangled, 6911),
+    (Variety.small, 11768),
+    (Variety.small, 20708),
+  )
+  case = variety.case(seed)
   moves = seed % 3
   least = case.every_plan().map(beds => harm(case, beds, moves)).min()
   expect least == harm(case, make_plan(case.hostel, case.requests, moves).beds, moves)
@@ -180,8 +184,7 @@ test "however many wishes it would meet, nobody is moved beyond the allowance" {
     "G{girl},2,,,,{friends.map(friend => "G{friend}").join(";")},R{girl % 2}"
   })
 
-  hostel = hostel_of("{"l".repeat(size + 2)} ".repeat(2), pupils)
-  case = Case { requests: requests_of(hostel, []), hostel }
+  case = Case("{"l".repeat(size + 2)} ".repeat(2), pupils)
   expect case.moves(make_plan(case.hostel, case.requests, allowed, rounds: 50).beds) <= allowed
 }
 
@@ -201,8 +204,8 @@ test "study hours decide between rooms that are otherwise alike" {
 fn plan_for_shuffled(rooms: Str, take pupils: List<Text>, seed: Int, moves: Size = 0) -> Plan {
   var rng = random.new(seed)
   rng.shuffle(edit pupils)
-  hostel = hostel_of(rooms, pupils)
-  make_plan(hostel, requests_of(hostel, []), moves)
+  case = Case(rooms, pupils)
+  make_plan(case.hostel, case.requests, moves)
 }
 
 test "finds the rooms that circles of friends would fill exactly" {
@@ -275,8 +278,7 @@ test "six dormitories with three seniors take eight moves" {
   }
 
   for girl in 0..43 { pupils.push("New{girl},{if girl < 33 { 1 } else { 5 }},new") }
-  hostel = hostel_of([30, 12, 12, 16, 24, 20].map(size => "l".repeat(size)).join(" "), pupils)
-  case = Case { requests: requests_of(hostel, []), hostel }
+  case = Case([30, 12, 12, 16, 24, 20].map(size => "l".repeat(size)).join(" "), pupils)
   expect harm(case, make_plan(case.hostel, case.requests, 7).beds, 0) == (0, 8)
 }
 
@@ -292,7 +294,7 @@ test "in large dormitories, requests and seniors move no more girls than a known
 test "with no moves allowed, a late girl for whom there's a good empty bed moves nobody" {
   seed = each(0..100)
   case = match each(0..4) {
-    0 => tangled_case(seed)
+    0 => Variety.tangled.case(seed)
     1 => Variety.matrons.case(seed)
     2 => full_hostel_with_a_plan(seed, 0.1)
     else => dormitories_with_a_plan(seed, true, 3).0
