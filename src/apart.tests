@@ -1,12 +1,9 @@
 import csv
-import ./samples { hostel_of, requests_of }
+import ./samples { hostel_of, mistakes_of, requests_of, stray_quote }
 
 fn three_girls() -> Hostel { hostel_of("LH lh", ["Asha,2", "Neema,2", "Zuri,2"]) }
 
-fn mistakes(text: Str) -> List<Text> {
-  _ = read(text, three_girls()) catch e { return e.all.map(it => "{it.row}: {it.message}") }
-  []
-}
+fn mistakes(text: Str) -> List<Text> { mistakes_of(() => read(text, three_girls())) }
 
 test "a request binds both girls, and nobody else" {
   requests = requests_of(three_girls(), ["zuri,Asha; NEEMA"])
@@ -34,11 +31,9 @@ test "a request that can't be read is refused, without naming anyone" {
 test "a request between girls who are fixed in one room is refused, naming no girl or room" {
   hostel = hostel_of("lll l", ["A,2,,,,,,,R0,1", "B,2,,,,,R0", "C,2,,,,,R1,,R0", "D,2,,,,,,,R1"])
   expect requests_of(hostel, ["A,B;D", "B,C", "D,C"]).pairs.size == 4
-  expect requests_of(hostel, ["A,B", each("A,C", "C,B;A")]) fails sheet.Mistakes {
-    all: [
-      sheet.Mistake { row: 3, message: "two girls who are to be kept apart are fixed in one room" },
-    ],
-  }
+  clash = each("A,C", "C,B;A")
+  expect mistakes_of(() => requests_of(hostel, ["A,B", clash]))
+    == ["3: two girls who are to be kept apart are fixed in one room"]
 }
 
 test "a misspelled name that slips into the note is refused, if the row has a cell too many" {
@@ -119,9 +114,7 @@ test "what a marked note says changes neither the requests nor the messages" (wo
   )
   text = layout.replace("?", quoted(note))
   if note.has(',') and (note.has('\n') or note.has('\r')) {
-    expect mistakes(text) == [
-      "2: a cell runs over several lines, and may hide a row: look for a stray \", or put the cell on one line",
-    ]
+    expect mistakes(text) == ["2: {stray_quote}"]
   } else {
     expect read(text, three_girls()).pairs == Set.of([(0, 1)])
     expect mistakes(text.replace("Asha", "Ahsa")) == ["2: the name under \"pupil\" isn't a pupil's"]

@@ -1,12 +1,7 @@
 import ./hostel { Room }
+import ./samples { mistakes_of, stray_quote }
 
-fn mistakes(rows: Str) -> List<Text> {
-  _ = read("room,floor,bed,bunk\n{rows}") catch e {
-    return e.all.map(it => "{it.row}: {it.message}")
-  }
-
-  []
-}
+fn mistakes(text: Str) -> List<Text> { mistakes_of(() => read(text)) }
 
 test "gathers a room's beds, wherever their rows are" {
   building = read("room,floor,bed,bunk\nTembo,Ground,1,low\nSimba,1,1,Low\ntembo,0,2,high\n")
@@ -22,7 +17,8 @@ test "gathers a room's beds, wherever their rows are" {
 }
 
 test "reports every row that's wrong" {
-  expect mistakes("A,0,1,low\nA,upper,2,low\na,0,1,high\nB,,1,low\nB,0,1,top\n,0,1,low\n") == [
+  rows = "A,0,1,low\nA,upper,2,low\na,0,1,high\nB,,1,low\nB,0,1,top\n,0,1,low\n"
+  expect mistakes("room,floor,bed,bunk\n{rows}") == [
     "3: an earlier row has room A on another floor",
     "4: room a already has a bed 1",
     "5: \"floor\" should be ground, upper or a number, not \"\"",
@@ -36,20 +32,15 @@ test "a bed is closed by yes, in any case" {
   expect building.beds.map(bed => bed.is_closed) == [true, false, true]
 }
 
-fn refusal(text: Str) -> Text {
-  _ = read(text) catch e { return "{e.all[0].row}: {e.all[0].message}" }
-  "accepted"
-}
-
 test "any other word under \"closed\" is refused, and so is a second such column" {
   word = each("no", "y", "closed", "yes;yes")
-  expect refusal("room,floor,bed,bunk,closed\nA,0,1,low,{word}")
-    == "2: \"closed\" should be yes or blank, not \"{word}\""
-  expect refusal("room,floor,bed,bunk,closed,Closed")
-    == "1: more than one column is headed \"closed\""
+  expect mistakes("room,floor,bed,bunk,closed\nA,0,1,low,{word}")
+    == ["2: \"closed\" should be yes or blank, not \"{word}\""]
+  expect mistakes("room,floor,bed,bunk,closed,Closed")
+    == ["1: more than one column is headed \"closed\""]
 }
 
 test "stray quotes can't make headings of a row that has the word closed" {
-  expect refusal("room,floor,bed,bunk,\"remark\nA\",0,1,low,closed\nA,0,2,low")
-    .starts_with("1: a cell runs over several lines")
+  expect mistakes("room,floor,bed,bunk,\"remark\nA\",0,1,low,closed\nA,0,2,low")
+    == ["1: {stray_quote}"]
 }

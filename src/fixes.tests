@@ -1,12 +1,11 @@
 import random
 import ./beds_sheet
-import ./samples { beds_text, hostel_of }
+import ./samples { beds_text, hostel_of, mistakes_of }
 
 // Each girl is given as her needs, her fixed room and her fixed bed.
-fn mistakes(rooms: Str, girls: [(Text, Text, Text)]) -> List<(Int, Text)> {
+fn mistakes(rooms: Str, girls: [(Text, Text, Text)]) -> List<Text> {
   rows = List.filled_by(girls.size, at => "G{at},2,,,{girls[at].0},,,,{girls[at].1},{girls[at].2}")
-  _ = hostel_of(rooms, rows) catch e { return e.all.map(it => (it.row, it.message)) }
-  []
+  mistakes_of(() => hostel_of(rooms, rows))
 }
 
 test "a place that doesn't suit her, or is closed or taken, is refused" {
@@ -18,22 +17,22 @@ test "a place that doesn't suit her, or is closed or taken, is refused" {
     ("", "r0", "3"),
   ])
     == [
-      (2, "she needs the ground floor, but room R0 isn't on it"),
-      (3, "bed 2 in room R0 is closed"),
-      (4, "she needs a low bunk, but bed 3 in room R0 is a high one"),
-      (6, "an earlier row has fixed another girl in bed 3 in room R0"),
+      "2: she needs the ground floor, but room R0 isn't on it",
+      "3: bed 2 in room R0 is closed",
+      "4: she needs a low bunk, but bed 3 in room R0 is a high one",
+      "6: an earlier row has fixed another girl in bed 3 in room R0",
     ]
 }
 
 test "the fifth girl for four open beds is refused" {
   expect mistakes("lhlhlx l", List.filled_by(5, _ => ("", "R0", "")))
-    == [(6, "room R0 has 4 open beds, too few for her and the girls fixed there above")]
+    == ["6: room R0 has 4 open beds, too few for her and the girls fixed there above"]
 }
 
 test "of two girls for one low bunk, the later is refused, whichever of them needs it" {
   girls: List<(Text, Text, Text)> = [("low", "R0", ""), ("", "R1", ""), ("", "R0", "1")]
   expect mistakes("lh l", each(girls, girls.reversed()))
-    == [(4, "room R0 has too few open low bunks for her and the girls fixed there above")]
+    == ["4: room R0 has too few open low bunks for her and the girls fixed there above"]
 }
 
 // Tries every way to give these girls their beds, of those that aren't `taken`.
@@ -83,6 +82,8 @@ test "a fix is refused exactly when it can't be kept with those above, and its r
   }
 
   found = mistakes(rooms, girls)
-  expect found.map(mistake => mistake.0) == refused
-  for (row, message) in found { expect message.contains("room {girls[row - 2].1}") }
+  expect found.size == refused.size
+  for at, row in refused {
+    expect found[at].starts_with("{row}: ") and found[at].contains("room {girls[row - 2].1}")
+  }
 }

@@ -120,8 +120,6 @@ pub fn with_villages(imani: Str, pendo: Str, asha: Str, heading: Str = "# villag
   }
 }
 
-pub const stray_quote = "a cell runs over several lines, and may hide a row: look for a stray \", or put the cell on one line"
-
 // Two newcomers are to be placed, and a bed is left over.
 pub const new_term = Sheets {
   beds: """

@@ -1,17 +1,14 @@
 import random
 import ./beds_sheet
 import ./plan as plans
-import ./samples { requests_of }
+import ./samples { mistakes_of, requests_of }
 
 fn pupils(rows: Str) -> List<Pupil> {
   building = beds_sheet.read("room,floor,bed,bunk\nTembo,0,1,low\nSimba,1,1,low\nSimba,1,2,high")
   read("name,year,role,study,needs,wishes,room,bed,fixed room,fixed bed\n{rows}", building).pupils
 }
 
-fn mistakes(rows: [Text]) -> List<Text> {
-  _ = pupils(rows.join("\n")) catch e { return e.all.map(it => "{it.row}: {it.message}") }
-  []
-}
+fn mistakes(rows: [Text]) -> List<Text> { mistakes_of(() => pupils(rows.join("\n"))) }
 
 test "reads each column" {
   [asha, neema, zuri] = pupils(
@@ -116,12 +113,9 @@ test "a fixed room and bed have to exist" {
 
 test "a fixed column can't be repeated" {
   heading = each("fixed room", "fixed bed")
-  expect read(
-    "name,year,role,study,needs,wishes,room,bed,{heading},{heading.upper_ascii()}",
-    Building(),
-  ) fails sheet.Mistakes {
-    all: [sheet.Mistake { row: 1, message: "more than one column is headed \"{heading}\"" }],
-  }
+  text = "name,year,role,study,needs,wishes,room,bed,{heading},{heading.upper_ascii()}"
+  expect mistakes_of(() => read(text, Building()))
+    == ["1: more than one column is headed \"{heading}\""]
 }
 
 test "a fixed room that's called Ground isn't taken for a need that has slipped" {

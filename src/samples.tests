@@ -1,8 +1,9 @@
-// Hostels for the other tests, which are written as the matron's sheets.
+// Hostels for the other tests, which are written as the matron's sheets, and the mistakes in those.
 import ./apart { Requests }
 import ./beds_sheet
 import ./hostel { Hostel }
 import ./pupils_sheet
+import ./sheet { Mistakes }
 
 // Each room is a word, with a letter for each bed: l is a low bunk and h a high one, in capitals if
 // the room is on the ground floor. The rooms are named R0, R1 and so on, and their beds 1, 2, ….
@@ -37,3 +38,15 @@ pub fn hostel_of(rooms: Str, pupils: [Text]) -> Hostel {
 pub fn requests_of(hostel: Hostel, rows: [Text]) -> Requests {
   apart.read("pupil,apart from\n{rows.join("\n")}", hostel)
 }
+
+// Returns the mistakes that `read` finds, each written as in "2: she wishes for herself".
+pub fn mistakes_of<T: Owned>(read: fn() -> T fails Mistakes) -> List<Text> {
+  _ = read() catch mistakes {
+    expect not mistakes.all.is_empty()
+    return mistakes.all.map(it => "{it.row}: {it.message}")
+  }
+
+  []
+}
+
+pub const stray_quote = "a cell runs over several lines, and may hide a row: look for a stray \", or put the cell on one line"

@@ -2,17 +2,14 @@ import ./apart
 import ./beds_sheet
 import ./hostel { Building, Hostel }
 import ./pupils_sheet
-import ./samples { hostel_of }
+import ./samples { hostel_of, mistakes_of, stray_quote }
 
 fn names_and_wishes(text: Str) -> List<Text> {
   read(text, ["name", "wishes"]).rows
     .map(row => "{row.number} {row.cell("name")}: {row.items("wishes").join("+")}")
 }
 
-fn refusal(bytes: [u8]) -> Text {
-  _ = read(bytes, ["name", "wishes"]) catch e { return "{e.all[0].row}: {e.all[0].message}" }
-  "accepted"
-}
+fn mistakes(bytes: [u8]) -> List<Text> { mistakes_of(() => read(bytes, ["name", "wishes"])) }
 
 test "reads what spreadsheets write" {
   text = each(
@@ -29,15 +26,16 @@ expect names_and_wishes("name,wishes\n\nAsha\n") == ["3 Asha: "]
 expect key("  ASHA   Juma") == key("Asha Juma")
 
 test "refuses a sheet that could be misread" {
-  expect refusal("") == "1: the file is empty, but needs the headings name, wishes"
-  expect refusal("name,wish\n") == "1: no column is headed \"wishes\""
-  expect refusal("name,wishes,Wishes\n") == "1: more than one column is headed \"wishes\""
-  expect refusal(each("name,wishes\nAsha,Neema,Rehema", "name,wishes,\nAsha,Neema,Rehema"))
-    == "2: a cell has no heading: put ; between the items of a list, not a comma"
-  expect refusal("name,wishes,phone\nAsha,Neema,Rehema,")
-    == "2: the row has more cells than there are headings: put ; between the items of a list, not a comma"
-  expect refusal([0xff, 0xfe]) == "1: the file isn't UTF-8 text: save it as \"CSV UTF-8\""
-  expect refusal("name,wishes\n\"Asha,Neema\n").starts_with("2: ")
+  expect mistakes("") == ["1: the file is empty, but needs the headings name, wishes"]
+  expect mistakes("name,wish\n") == ["1: no column is headed \"wishes\""]
+  expect mistakes("name,wishes,Wishes\n") == ["1: more than one column is headed \"wishes\""]
+  expect mistakes(each("name,wishes\nAsha,Neema,Rehema", "name,wishes,\nAsha,Neema,Rehema"))
+    == ["2: a cell has no heading: put ; between the items of a list, not a comma"]
+  expect mistakes("name,wishes,phone\nAsha,Neema,Rehema,") == [
+    "2: the row has more cells than there are headings: put ; between the items of a list, not a comma",
+  ]
+  expect mistakes([0xff, 0xfe]) == ["1: the file isn't UTF-8 text: save it as \"CSV UTF-8\""]
+  expect mistakes("name,wishes\n\"Asha,Neema\n") == ["2: a quote isn't closed"]
 }
 
 test "a label can't hold a terminal's control codes" {
@@ -90,12 +88,13 @@ test "a cell is refused if it has both a line break and the sheet's separator, a
     ("name,wishes\n?,", 2),
     ("name,wishes,phone\n\"Asha\nJuma\",,\n\nZuri,,?", 4),
   )
-  expect refusal(layout.replace(",", separator).replace("?", cell))
-    == if mark == separator and line_break != "" {
-      "{row}: a cell runs over several lines, and may hide a row: look for a stray \", or put the cell on one line"
-    } else {
-      "accepted"
-    }
+  expected: List<Text> = if mark == separator and line_break != "" {
+    ["{row}: {stray_quote}"]
+  } else {
+    []
+  }
+
+  expect mistakes(layout.replace(",", separator).replace("?", cell)) == expected
 }
 
 test "a heading with a line break is read, if what follows it can't be a row" {
@@ -104,7 +103,7 @@ test "a heading with a line break is read, if what follows it can't be a row" {
     "name,wishes,\"home\nvillage\",\nAsha",
     "\"home\nvillage\",phone,name,wishes",
   )
-  expect refusal(text) == "accepted"
+  expect mistakes(text) == []
   expect pupils_sheet.read(
     "name,year,role,study,needs,wishes,room,bed,\"# home\nvillage\",# phone\nAsha,2",
     Building(),

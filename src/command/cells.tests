@@ -1,9 +1,9 @@
 // How a sheet's cells are read, with their mistakes, stray quotes and notes.
 import server/scenarios { CommandResult, read_file, run_command, write_file }
 import /src/main {
-  Printed, Sheets, new_term, pupils_of, stray_quote, three_girls, with_tool, with_villages,
-  without_fixes,
+  Printed, Sheets, new_term, pupils_of, three_girls, with_tool, with_villages, without_fixes,
 }
+import /src/samples { stray_quote }
 
 test "reads sheets with semicolons and CR LF, and names in any case and spacing" with scenarios {
   sheets = Sheets {

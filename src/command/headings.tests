@@ -1,8 +1,9 @@
 // Columns that the command doesn't know, and those that the matron has marked as her own.
 import server/scenarios { read_file, run_command }
 import /src/main {
-  Sheets, four_beds, stray_quote, three_beds, three_girls, with_fixes, with_tool, with_villages,
+  Sheets, four_beds, three_beds, three_girls, with_fixes, with_tool, with_villages,
 }
+import /src/samples { stray_quote }
 
 fn unknown_heading(heading: Str) -> Text {
   "the heading \"{heading}\" isn't known: correct it, or mark a column of your own with #"
