@@ -1,7 +1,7 @@
 // Looks for the plan that gives the most newcomers a senior, and then moves the fewest girls,
 // whatever their wishes. It decides which rooms have seniors and who gives way in a request, and
 // leaves everyone else to a flow. So one step here can rearrange whole dormitories.
-import ./filling { Filling, Posts, Score }
+import ./filling { Filling, Score, Staffing }
 import ./hostel { Hostel }
 import ./layout { Layout }
 
@@ -13,11 +13,11 @@ type Search {
 }
 
 // Starts from a layout in which every girl has a room. Returns better rooms for them, if it finds
-// any within about `patience` flows. With enough patience, it finds the best there are.
-pub fn moves(start: Layout, patience: Int) -> List<Size>? {
+// any within about `flow_limit` flows. With enough flows, it finds the best there are.
+pub fn moves(start: Layout, flow_limit: Int) -> List<Size>? {
   hostel = start.hostel
   years = years_that_matter(hostel)
-  first = posts_in(start, years)
+  first = staffing_in(start, years)
   room_of: List<Size> = List.filled_by(hostel.pupils.size, girl => start.room(girl))
   to_beat = filling.score_of(hostel, first, room_of)
   var search = Search { layout: start, barred: [], best: Filling { room_of, score: to_beat } }
@@ -25,7 +25,7 @@ pub fn moves(start: Layout, patience: Int) -> List<Size>? {
     if pupil.fix is none { search.layout.leave(girl) }
   }
 
-  search.try_posts(first, years, patience)
+  search.try_staffings(first, years, flow_limit)
   if search.best.score < to_beat { search.best.room_of } else { none }
 }
 
@@ -42,74 +42,74 @@ fn years_that_matter(hostel: Hostel) -> List<Size> {
   years.keys().sorted()
 }
 
-fn posts_in(layout: Layout, years: [Size]) -> Posts {
-  var posts = Posts { years: List.filled(layout.shapes.size, 0) }
+fn staffing_in(layout: Layout, years: [Size]) -> Staffing {
+  var staffing = Staffing { years: List.filled(layout.shapes.size, 0) }
   for girl, pupil in layout.hostel.pupils {
     if pupil.role is not :senior { continue }
-    edit post = posts.years[layout.room(girl)]
+    edit latest = staffing.years[layout.room(girl)]
     for year in years {
-      if post < year <= pupil.year { post = year }
+      if latest < year <= pupil.year { latest = year }
     }
   }
 
-  posts
+  staffing
 }
 
-// Always goes on from the most promising posts that it has seen, so it gets past those that no
+// Always goes on from the most promising staffing that it has seen, so it gets past one that no
 // single change can improve.
-fn Search.try_posts(edit self, first: Posts, years: [Size], patience: Int) {
+fn Search.try_staffings(edit self, first: Staffing, years: [Size], flow_limit: Int) {
   oldest = years[years.size - 1]
   too_old = @layout.hostel.pupils.count(pupil => pupil.role is :newcomer and pupil.year >= oldest)
   ideal = Score { without_senior: too_old, moves: 0 }
 
-  // Patience may run out among many small rooms, and it's the dormitories that matter most.
+  // The flows may run out among many small rooms, and it's the dormitories that matter most.
   rooms: List<Size> = List.filled_by(@layout.shapes.size, room => room)
   largest_first = rooms.sorted_by(room => -@layout.shapes[room].beds)
 
-  var seen = Set.of([first.years]), ahead = Heap<(Score, Int, List<Size>)>(), posts = copy first
+  var seen = Set.of([first.years]), ahead = Heap<(Score, Int, List<Size>)>(), staffing = copy first
   while @best.score > ideal {
-    if @fill(posts) is some(filled) { @settle(posts, filled, @flows + patience / 4) }
-    if @flows >= patience { return }
-    for_each_change(posts, largest_first, years, changed => {
+    if @fill(staffing) is some(filled) { @settle(staffing, filled, @flows + flow_limit / 4) }
+    if @flows >= flow_limit { return }
+    for_each_change(staffing, largest_first, years, changed => {
       if seen.add(changed.years) and @fill(changed) is some(filled) {
         ahead.push((filled.score, @flows, changed.years), (a, b) => a < b)
       }
 
-      @flows < patience
+      @flows < flow_limit
     })
 
     (_, _, next) = ahead.pop((a, b) => a < b) else return
-    posts = Posts { years: next }
+    staffing = Staffing { years: next }
   }
 }
 
-// Changes one room's post, or exchanges two rooms', for as long as `visit` returns true.
-fn for_each_change(posts: Posts, rooms: [Size], years: [Size], visit: fn(Posts) -> Bool) {
+// Changes the year for one room, or exchanges two rooms', for as long as `visit` returns true.
+fn for_each_change(staffing: Staffing, rooms: [Size], years: [Size], visit: fn(Staffing) -> Bool) {
   for at, room in rooms {
-    post = posts.years[room]
+    current = staffing.years[room]
     for year in years {
-      var changed = copy posts
+      var changed = copy staffing
       changed.years[room] = year
-      if year != post and not visit(changed) { return }
+      if year != current and not visit(changed) { return }
     }
 
     for other in rooms[..at] {
-      if posts.years[other] == post { continue }
-      var changed = copy posts
+      if staffing.years[other] == current { continue }
+      var changed = copy staffing
       changed.years.swap(room, other)
       if not visit(changed) { return }
     }
   }
 }
 
-fn Search.fill(edit self, posts: Posts) -> Filling? {
+fn Search.fill(edit self, staffing: Staffing) -> Filling? {
   @flows += 1
-  filling.fill(@layout, posts, @barred)
+  filling.fill(@layout, staffing, @barred)
 }
 
 // Mends what the flow overlooked. The girl who's most in the way either keeps that room, and the
 // others make way, or else she's barred from it. It tries both, the more promising first.
-fn Search.settle(edit self, posts: Posts, filled: Filling, last_flow: Int) {
+fn Search.settle(edit self, staffing: Staffing, filled: Filling, last_flow: Int) {
   if filled.score >= @best.score { return }
   girl = most_in_the_way(@layout, filled.room_of) else {
     @best = filled
@@ -121,14 +121,14 @@ fn Search.settle(edit self, posts: Posts, filled: Filling, last_flow: Int) {
   var ways = List<(Bool, Filling)>()
   for stays in [true, false] {
     @decide(girl, room, stays)
-    if @fill(posts) is some(refilled) { ways.push((stays, refilled)) }
+    if @fill(staffing) is some(refilled) { ways.push((stays, refilled)) }
     @undo(girl, stays)
   }
 
   ways.sort_by(way => way.1.score)
   for (stays, refilled) in ways {
     @decide(girl, room, stays)
-    @settle(posts, refilled, last_flow)
+    @settle(staffing, refilled, last_flow)
     @undo(girl, stays)
   }
 }

@@ -10,14 +10,15 @@ pub data Score { without_senior: Int, moves: Int }
 
 pub Score is Ordered
 
-// For each room, the earliest year that its senior may be in, or 0 if it needn't have one. A
-// newcomer only counts as having a senior if she's in an earlier year than her room's.
-pub data Posts { years: List<Size> }
+// Which rooms are to have seniors. For each room, it has the earliest year that its senior may be
+// in, or 0 if it needn't have one. A newcomer only counts as having a senior if she's in an earlier
+// year than her room's.
+pub data Staffing { years: List<Size> }
 
 pub data Filling { room_of: List<Size>, score: Score }
 
 // What the flow knows of a girl, apart from her home.
-data Kind { needs_low: Bool, newcomer_year: Size?, senior_year: Size?, open_rooms: List<Size> }
+data Profile { needs_low: Bool, newcomer_year: Size?, senior_year: Size?, open_rooms: List<Size> }
 
 data Edge { from: Size, to: Size, capacity: Int, cost: Int = 0 }
 
@@ -32,11 +33,11 @@ fn seniors_bed(room: Size) -> Size { 5 + 3 * room }
 
 // Finds rooms for the waiting girls, giving none a room that she's `barred` from, or returns none
 // if that can't be done. It overlooks two things: requests between two waiting girls, and whether
-// a low bunk is left for a waiting senior. So no plan with these posts has a lower score.
-pub fn fill(layout: Layout, posts: Posts, barred: [(Size, Size)]) -> Filling? {
+// a low bunk is left for a waiting senior. So no plan with this staffing has a lower score.
+pub fn fill(layout: Layout, staffing: Staffing, barred: [(Size, Size)]) -> Filling? {
   var edges = List<Edge>(), free_beds = 0
   for room, shape in layout.shapes {
-    held = Int(is_vacant(layout, posts, room))
+    held = Int(is_vacant(layout, staffing, room))
     free = layout.free_beds(room)
     if free < held { return none }
     free_beds += free
@@ -53,15 +54,15 @@ pub fn fill(layout: Layout, posts: Posts, barred: [(Size, Size)]) -> Filling? {
   edges.push(Edge { from: source, to: empty_beds, capacity: spare })
 
   pupils = layout.hostel.pupils
-  groups = waiting_by_kind(layout, barred)
+  groups = waiting_by_profile(layout, barred)
   var nodes = low_bunks(layout.shapes.size), first_edges = List<Size>()
-  for kind, girls in groups {
+  for profile, girls in groups {
     group = nodes
     nodes += 1
     edges.push(Edge { from: source, to: group, capacity: girls.size })
-    for room in kind.open_rooms {
-      var door = if kind.needs_low { low_bunks(room) } else { beds(room) }
-      if kind.senior_year is some(year) and year >= posts.years[room] > 0 {
+    for room in profile.open_rooms {
+      var door = if profile.needs_low { low_bunks(room) } else { beds(room) }
+      if profile.senior_year is some(year) and year >= staffing.years[room] > 0 {
         edges.push(Edge { from: nodes, to: door, capacity: girls.size })
         edges.push(Edge { from: nodes, to: seniors_bed(room), capacity: 1 })
         door = nodes
@@ -69,7 +70,7 @@ pub fn fill(layout: Layout, posts: Posts, barred: [(Size, Size)]) -> Filling? {
       }
 
       // As many as live there can enter without a move. A senior is worth more than all moves.
-      lacks_senior = kind.newcomer_year is some(year) and year >= posts.years[room]
+      lacks_senior = profile.newcomer_year is some(year) and year >= staffing.years[room]
       cost = if lacks_senior { pupils.size + 1 } else { 0 }
       residents = girls.count(girl => pupils[girl].home_room == room)
       first_edges.push(edges.size)
@@ -80,9 +81,9 @@ pub fn fill(layout: Layout, posts: Posts, barred: [(Size, Size)]) -> Filling? {
 
   flows = try cheapest_flows(nodes, edges, free_beds)
   var room_of = copy layout.room_of, at = 0
-  for kind, girls in groups {
+  for profile, girls in groups {
     var places = List<Size>()
-    for room in kind.open_rooms {
+    for room in profile.open_rooms {
       places.grow_by(Size(flows[first_edges[at]] + flows[first_edges[at] + 1]), room)
       at += 1
     }
@@ -91,32 +92,32 @@ pub fn fill(layout: Layout, posts: Posts, barred: [(Size, Size)]) -> Filling? {
   }
 
   rooms = room_of.map(room => room else panic("the flow has a place for every girl"))
-  Filling { score: score_of(layout.hostel, posts, rooms), room_of: rooms }
+  Filling { score: score_of(layout.hostel, staffing, rooms), room_of: rooms }
 }
 
 // Whether the room is to have a senior, and hasn't got her yet.
-fn is_vacant(layout: Layout, posts: Posts, room: Size) -> Bool {
+fn is_vacant(layout: Layout, staffing: Staffing, room: Size) -> Bool {
   pupils = layout.hostel.pupils
-  posts.years[room] > 0
+  staffing.years[room] > 0
     and not layout.members[room].any(
-      girl => pupils[girl].role is :senior and pupils[girl].year >= posts.years[room]
+      girl => pupils[girl].role is :senior and pupils[girl].year >= staffing.years[room]
     )
 }
 
-fn waiting_by_kind(layout: Layout, barred: [(Size, Size)]) -> Map<Kind, List<Size>> {
-  var groups = Map<Kind, List<Size>>()
+fn waiting_by_profile(layout: Layout, barred: [(Size, Size)]) -> Map<Profile, List<Size>> {
+  var groups = Map<Profile, List<Size>>()
   for girl, pupil in layout.hostel.pupils {
     if layout.room_of[girl] is not none { continue }
     var open_rooms: List<Size> = List.filled_by(layout.shapes.size, room => room)
     open_rooms.retain(room => layout.can_enter(girl, room) and not barred.has((girl, room)))
-    kind = Kind {
+    profile = Profile {
       needs_low: pupil.needs.low_bunk,
       newcomer_year: if pupil.role is :newcomer { pupil.year } else { none },
       senior_year: if pupil.role is :senior { pupil.year } else { none },
       open_rooms,
     }
 
-    groups.get_or_insert(kind, []).push(girl)
+    groups.get_or_insert(profile, []).push(girl)
   }
 
   groups
@@ -144,11 +145,11 @@ fn share_out(hostel: Hostel, girls: [Size], take places: List<Size>, edit room_o
   }
 }
 
-pub fn score_of(hostel: Hostel, posts: Posts, room_of: [Size]) -> Score {
+pub fn score_of(hostel: Hostel, staffing: Staffing, room_of: [Size]) -> Score {
   var score = Score { without_senior: 0, moves: 0 }
   for girl, pupil in hostel.pupils {
     room = room_of[girl]
-    if pupil.role is :newcomer and pupil.year >= posts.years[room] { score.without_senior += 1 }
+    if pupil.role is :newcomer and pupil.year >= staffing.years[room] { score.without_senior += 1 }
     if pupil.home_room is some(home) and home != room { score.moves += 1 }
   }
 

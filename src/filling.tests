@@ -2,8 +2,8 @@ import random
 import ./cases { Variety }
 import ./model { Case }
 
-fn has_its_seniors(case: Case, posts: Posts, rooms: [Size]) -> Bool {
-  var senior_years = List.filled(posts.years.size, 0)
+fn has_its_seniors(case: Case, staffing: Staffing, rooms: [Size]) -> Bool {
+  var senior_years = List.filled(staffing.years.size, 0)
   for girl, pupil in case.hostel.pupils {
     if pupil.role is :senior {
       senior_years[rooms[girl]] = max(senior_years[rooms[girl]], pupil.year)
@@ -11,11 +11,11 @@ fn has_its_seniors(case: Case, posts: Posts, rooms: [Size]) -> Bool {
   }
 
   List
-    .filled_by(posts.years.size, room => room)
-    .all(room => senior_years[room] >= posts.years[room])
+    .filled_by(staffing.years.size, room => room)
+    .all(room => senior_years[room] >= staffing.years[room])
 }
 
-test "no plan with these posts has a lower score, and it's a plan but for what's overlooked" {
+test "no plan with this staffing has a lower score, and it's a plan but for what's overlooked" {
   seed = each(0..500)
   case = each(Variety.all).case(seed)
   pupils = case.hostel.pupils
@@ -24,16 +24,18 @@ test "no plan with these posts has a lower score, and it's a plan but for what's
     if pupil.fix is some(fix) { layout.enter(girl, fix.room) }
   }
 
-  posts = Posts {
+  staffing = Staffing {
     years: case.hostel.rooms.map(_ => if rng.chance(0.3) { rng.below(4) } else { 0 }),
   }
 
   barred: List<(Size, Size)> = if layout.room_of.first() is some(none) { [(0, 0)] } else { [] }
   plans = case.every_plan()
     .map(beds => case.rooms(beds))
-    .filter(rooms => has_its_seniors(case, posts, rooms) and (barred.is_empty() or rooms[0] != 0))
-  lowest = plans.map(rooms => score_of(case.hostel, posts, rooms)).min()
-  filled = fill(layout, posts, barred) else {
+    .filter(
+      rooms => has_its_seniors(case, staffing, rooms) and (barred.is_empty() or rooms[0] != 0)
+    )
+  lowest = plans.map(rooms => score_of(case.hostel, staffing, rooms)).min()
+  filled = fill(layout, staffing, barred) else {
     expect lowest is none
     return
   }

@@ -47,7 +47,7 @@ pub fn improve(edit draft: Draft, rounds: Int) {
 
   // In a large dormitory, a better plan may be more steps away than annealing ever goes. If one
   // with fewer moves is still better once it has had a brief chance to meet wishes, it's taken.
-  rooms = fewest.moves(draft.layout, patience(draft, rounds)) else return
+  rooms = fewest.moves(draft.layout, flow_limit(draft, rounds)) else return
   var rival = copy draft
   rival.rearrange(rooms)
   anneal(edit rival, edit rng, :polish, rounds / 10)
@@ -59,7 +59,7 @@ pub fn improve(edit draft: Draft, rounds: Int) {
 
 // How many flows take a small part of the time that the annealing did. The more rooms there are,
 // the slower a flow is, and the smaller they are, the quicker the annealing.
-fn patience(draft: Draft, rounds: Int) -> Int {
+fn flow_limit(draft: Draft, rounds: Int) -> Int {
   rounds * draft.layout.room_of.size / draft.layout.shapes.size.pow(2) / 2
 }
 

@@ -73,7 +73,7 @@ fn draft_for_late_girl(take layout: Layout, allowed_moves: Size) -> Draft? {
 }
 
 fn first_draft(take layout: Layout, allowed_moves: Size) -> Draft {
-  match separate.place(edit layout, separate.usual_patience) {
+  match separate.place(edit layout, separate.usual_dead_end_limit) {
     :found => {}
     :impossible => fail NoPlan.cannot_keep_apart
     :gave_up => fail NoPlan.gave_up

@@ -9,7 +9,7 @@ import ./rooming { Rules, can_finish, can_finish_in }
 pub type Outcome = found | impossible | gave_up
 
 // Some tangles of requests would take years to settle, so the search has to stop somewhere.
-pub const usual_patience = 200_000
+pub const usual_dead_end_limit = 200_000
 
 // In choosing who goes next, a girl with this many rooms open to her counts as having plenty.
 const plenty_of_rooms = 8
@@ -25,8 +25,8 @@ type Search {
 }
 
 // Starts from a layout with enough beds, and moves nobody who's already in it. It gives up after
-// about `patience` dead ends.
-pub fn place(edit layout: Layout, patience: Int) -> Outcome {
+// about `dead_end_limit` dead ends.
+pub fn place(edit layout: Layout, dead_end_limit: Int) -> Outcome {
   claim if result is :impossible { not can_finish(layout.rules(), old layout.room_of) }
   claim if every others in layout.kept_from { others.is_empty() } { result is :found }
 
@@ -34,7 +34,7 @@ pub fn place(edit layout: Layout, patience: Int) -> Outcome {
   loop {
     // An early choice may be the bad one, so start again, now with the hardest girls first.
     outcome = search.attempt(edit layout, allowed)
-    if outcome is not :gave_up or allowed * 2 > patience { return outcome }
+    if outcome is not :gave_up or allowed * 2 > dead_end_limit { return outcome }
     allowed *= 2
   }
 }

@@ -1,11 +1,16 @@
 import random
 import ./samples { hostel_of, requests_of }
 
-fn outcome(rooms: Str, pupils: [Text], rows: [Text], patience: Int = usual_patience) -> Outcome {
+fn outcome(
+  rooms: Str,
+  pupils: [Text],
+  rows: [Text],
+  dead_end_limit: Int = usual_dead_end_limit,
+) -> Outcome {
   hostel = hostel_of(rooms, pupils)
   requests = requests_of(hostel, rows)
   var layout = Layout(hostel, requests)
-  result = place(edit layout, patience)
+  result = place(edit layout, dead_end_limit)
   if result is :found {
     for (girl, other) in requests.pairs { expect layout.room(girl) != layout.room(other) }
     expect layout.shortage() is none
@@ -52,8 +57,8 @@ test "fills a few large dormitories, despite many requests" {
   expect outcome("{"l".repeat(120 / count)} ".repeat(count), girls(120), rows) == :found
 }
 
-test "running out of patience isn't called impossible" {
+test "reaching the limit on dead ends isn't called impossible" {
   rooms = "ll lll llll lllll llllll"
-  expect outcome(rooms, girls(6), feud(6), patience: 20) == :gave_up
+  expect outcome(rooms, girls(6), feud(6), dead_end_limit: 20) == :gave_up
   expect outcome(rooms, girls(6), feud(6)) == :impossible
 }

@@ -43,18 +43,18 @@ test "a label can't hold a terminal's control codes" {
   expect row.label("name") fails BadRow { .. }
 }
 
-type Kind = beds | pupils | requests
+type SheetName = beds | pupils | requests
 
 // Each has three rows, and begins and ends with a column in which anything may be written.
-table three_rows(kind: Kind) -> Str {
+table three_rows(which: SheetName) -> Str {
   :beds     => "#x,room,floor,bed,bunk,#y\n,A,0,1,low,\na,A,0,2,low,b\n,A,0,3,low,"
   :pupils   => "#x,name,year,role,study,needs,wishes,room,bed,#y\n,A,1,,,,,,,\na,B,1,,,,,,,b\n,C,1,,,,,,,"
   :requests => "note,pupil,apart from,\n,A,B,\n#,A,C,\n,B,C,"
 }
 
 // How many beds, girls or requests the sheet gives, or none if it's refused.
-fn count_in(kind: Kind, text: Str) -> Size? {
-  match kind {
+fn count_in(which: SheetName, text: Str) -> Size? {
+  match which {
     :beds => beds_sheet.read(text).beds.size
     :pupils => pupils_sheet.read(text, Building()).pupils.size
     :requests => apart.read(text, hostel_of("lll", ["A,1", "B,1", "C,1"])).pairs.size
@@ -64,13 +64,13 @@ fn count_in(kind: Kind, text: Str) -> Size? {
 }
 
 test "wherever two quote marks are typed, every row is read or the sheet is refused" {
-  kind = each(Kind.all)
-  text = three_rows(kind).replace(",", each(",", ";", "\t")).replace("\n", each("\n", "\r\n"))
-  expect count_in(kind, text) == 3
+  which = each(SheetName.all)
+  text = three_rows(which).replace(",", each(",", ";", "\t")).replace("\n", each("\n", "\r\n"))
+  expect count_in(which, text) == 3
   for first in 0..=text.size {
     for second in first..=text.size {
       typed = "{text[..first]}\"{text[first..second]}\"{text[second..]}"
-      expect (typed, count_in(kind, typed) else 3) == (typed, 3)
+      expect (typed, count_in(which, typed) else 3) == (typed, 3)
     }
   }
 }
@@ -118,13 +118,13 @@ test "what's in a quoted heading doesn't change the separator" {
 
 // Reads a beds' or a pupils' sheet that has one more column, at either end, or none if it's
 // refused.
-fn hostel_with_column(kind: Kind, heading: Str, cell: Str, is_first: Bool) -> Hostel? {
+fn hostel_with_column(which: SheetName, heading: Str, cell: Str, is_first: Bool) -> Hostel? {
   var sheets: [List<Text>; 2] = [
     ["room,floor,bed,bunk", "A,0,1,low"],
     ["name,year,role,study,needs,wishes,room,bed", "Asha,2,,,,,,"],
   ]
   for row, added in ["\"{heading.replace("\"", "\"\"")}\"", "{cell}"] {
-    edit line = sheets[Int(kind)][row]
+    edit line = sheets[Int(which)][row]
     line = if is_first { "{added},{line}" } else { "{line},{added}" }
   }
 
@@ -132,12 +132,12 @@ fn hostel_with_column(kind: Kind, heading: Str, cell: Str, is_first: Bool) -> Ho
 }
 
 test "a column is read, refused or marked with #, whatever its heading" (rest: Text) {
-  kind = each(Kind.beds, Kind.pupils)
+  which = each(SheetName.beds, SheetName.pupils)
   heading = each("", "closed", "fixed room", "Apart from", "note", "#", " # closed") + rest
   cell = each("yes", "A")
   is_first = each(true, false)
-  hostel = hostel_with_column(kind, heading, cell, is_first) else return
-  plain = hostel_with_column(kind, "", "", is_first) else panic("the sheets have no mistake")
+  hostel = hostel_with_column(which, heading, cell, is_first) else return
+  plain = hostel_with_column(which, "", "", is_first) else panic("the sheets have no mistake")
   is_ignored = hostel.beds == plain.beds and hostel.pupils == plain.pupils
   expect is_ignored == key(csv.unescape_formula(heading)).starts_with("#")
 }
