@@ -1,7 +1,7 @@
 // Fills the rooms so that the most newcomers have a senior and then the fewest girls move, once
 // it's been decided which rooms are to have seniors. That's a flow of least cost, from the girls to
 // the beds, so it's exact however large the dormitories are.
-import graph { Network }
+import graph
 import ./hostel { Hostel }
 import ./layout { Layout }
 
@@ -22,6 +22,16 @@ data Profile { needs_low: Bool, newcomer_year: Size?, senior_year: Size?, open_r
 
 data Edge { from: Size, to: Size, capacity: Int, cost: Int = 0 }
 
+// Each unit of flow goes from the source to the sink, and fills one of the free beds.
+type Network { nodes: Size, edges: List<Edge> = [], free_beds: Int = 0 }
+
+// The waiting girls who have one profile.
+data Group { girls: List<Size>, entrances: List<Entrance> }
+
+// A group has two edges into a room, since those who live there enter for less than those who move
+// in. These are their positions among the network's edges.
+data Entrance { room: Size, staying: Size, moving: Size }
+
 const source = 0
 const sink = 1
 const empty_beds = 2
@@ -35,64 +45,36 @@ fn seniors_bed(room: Size) -> Size { 5 + 3 * room }
 // if that can't be done. It overlooks two things: requests between two waiting girls, and whether
 // a low bunk is left for a waiting senior. So no plan with this staffing has a lower score.
 pub fn fill(layout: Layout, staffing: Staffing, barred: [(Size, Size)]) -> Filling? {
-  var edges = List<Edge>(), free_beds = 0
+  var network = try network_of_beds(layout, staffing), groups = List<Group>()
+  for profile, girls in waiting_by_profile(layout, barred) {
+    groups.push(network.add_group(layout.hostel, staffing, profile, girls))
+  }
+
+  flows = try network.cheapest_flows()
+  room_of = rooms_from(flows, layout, groups)
+  Filling { score: score_of(layout.hostel, staffing, room_of), room_of }
+}
+
+// Returns a network that has no girls yet, or none if the free beds are too few.
+fn network_of_beds(layout: Layout, staffing: Staffing) -> Network? {
+  var network = Network { nodes: low_bunks(layout.shapes.size) }
   for room, shape in layout.shapes {
     held = Int(is_vacant(layout, staffing, room))
     free = layout.free_beds(room)
     if free < held { return none }
-    free_beds += free
+    network.free_beds += free
     low = shape.low_beds - layout.low_needed[room]
-    edges.push(Edge { from: low_bunks(room), to: beds(room), capacity: low })
-    edges.push(Edge { from: beds(room), to: sink, capacity: free - held })
-    edges.push(Edge { from: seniors_bed(room), to: sink, capacity: held })
-    edges.push(Edge { from: empty_beds, to: beds(room), capacity: free })
+    network.edges.push(Edge { from: low_bunks(room), to: beds(room), capacity: low })
+    network.edges.push(Edge { from: beds(room), to: sink, capacity: free - held })
+    network.edges.push(Edge { from: seniors_bed(room), to: sink, capacity: held })
+    network.edges.push(Edge { from: empty_beds, to: beds(room), capacity: free })
   }
 
   // Every bed has to be filled, if only with nobody, so that a senior's can't be left empty.
-  spare = free_beds - layout.room_of.count(room => room is none)
+  spare = network.free_beds - layout.room_of.count(room => room is none)
   if spare < 0 { return none }
-  edges.push(Edge { from: source, to: empty_beds, capacity: spare })
-
-  pupils = layout.hostel.pupils
-  groups = waiting_by_profile(layout, barred)
-  var nodes = low_bunks(layout.shapes.size), first_edges = List<Size>()
-  for profile, girls in groups {
-    group = nodes
-    nodes += 1
-    edges.push(Edge { from: source, to: group, capacity: girls.size })
-    for room in profile.open_rooms {
-      var door = if profile.needs_low { low_bunks(room) } else { beds(room) }
-      if profile.senior_year is some(year) and year >= staffing.years[room] > 0 {
-        edges.push(Edge { from: nodes, to: door, capacity: girls.size })
-        edges.push(Edge { from: nodes, to: seniors_bed(room), capacity: 1 })
-        door = nodes
-        nodes += 1
-      }
-
-      // As many as live there can enter without a move. A senior is worth more than all moves.
-      lacks_senior = profile.newcomer_year is some(year) and year >= staffing.years[room]
-      cost = if lacks_senior { pupils.size + 1 } else { 0 }
-      residents = girls.count(girl => pupils[girl].home_room == room)
-      first_edges.push(edges.size)
-      edges.push(Edge { from: group, to: door, capacity: residents, cost })
-      edges.push(Edge { from: group, to: door, capacity: girls.size, cost: cost + 1 })
-    }
-  }
-
-  flows = try cheapest_flows(nodes, edges, free_beds)
-  var room_of = copy layout.room_of, at = 0
-  for profile, girls in groups {
-    var places = List<Size>()
-    for room in profile.open_rooms {
-      places.grow_by(Size(flows[first_edges[at]] + flows[first_edges[at] + 1]), room)
-      at += 1
-    }
-
-    share_out(layout.hostel, girls, places, edit room_of)
-  }
-
-  rooms = room_of.map(room => room else panic("the flow has a place for every girl"))
-  Filling { score: score_of(layout.hostel, staffing, rooms), room_of: rooms }
+  network.edges.push(Edge { from: source, to: empty_beds, capacity: spare })
+  network
 }
 
 // Whether the room is to have a senior, and hasn't got her yet.
@@ -123,13 +105,71 @@ fn waiting_by_profile(layout: Layout, barred: [(Size, Size)]) -> Map<Profile, Li
   groups
 }
 
-// Returns what each edge carries, or none if they can't carry `total` between them.
-fn cheapest_flows(nodes: Size, edges: [Edge], total: Int) -> List<u32>? {
-  network = Network.from_edges(nodes, edges.map(edge => (Int(edge.from), Int(edge.to))))
+fn Network.add_group(
+  edit self,
+  hostel: Hostel,
+  staffing: Staffing,
+  profile: Profile,
+  girls: [Size],
+) -> Group {
+  node = @add_node()
+  @edges.push(Edge { from: source, to: node, capacity: girls.size })
+  var entrances = List<Entrance>()
+  for room in profile.open_rooms {
+    var door = if profile.needs_low { low_bunks(room) } else { beds(room) }
+    if profile.senior_year is some(year) and year >= staffing.years[room] > 0 {
+      // One of them may be the room's senior, and any others take ordinary beds.
+      fork = @add_node()
+      @edges.push(Edge { from: fork, to: door, capacity: girls.size })
+      @edges.push(Edge { from: fork, to: seniors_bed(room), capacity: 1 })
+      door = fork
+    }
+
+    // As many as live there can enter without a move. A senior is worth more than all moves.
+    lacks_senior = profile.newcomer_year is some(year) and year >= staffing.years[room]
+    cost = if lacks_senior { hostel.pupils.size + 1 } else { 0 }
+    residents = girls.count(girl => hostel.pupils[girl].home_room == room)
+    staying = @add_edge(Edge { from: node, to: door, capacity: residents, cost })
+    moving = @add_edge(Edge { from: node, to: door, capacity: girls.size, cost: cost + 1 })
+    entrances.push(Entrance { room, staying, moving })
+  }
+
+  Group { girls, entrances }
+}
+
+fn Network.add_node(edit self) -> Size {
+  @nodes += 1
+  @nodes - 1
+}
+
+fn Network.add_edge(edit self, edge: Edge) -> Size {
+  @edges.push(edge)
+  @edges.size - 1
+}
+
+// Returns what each edge carries, or none if they can't fill every free bed.
+fn Network.cheapest_flows(self) -> List<u32>? {
+  solver = graph.Network.from_edges(@nodes, @edges.map(edge => (Int(edge.from), Int(edge.to))))
     else panic("every edge joins two of the nodes")
-  capacities = edges.map(edge => u32(edge.capacity))
-  flow = network.min_cost_flow(source, sink, capacities, edges.map(edge => u32(edge.cost)), total)
-  if flow.total == total { flow.edge_flows } else { none }
+  capacities = @edges.map(edge => u32(edge.capacity))
+  costs = @edges.map(edge => u32(edge.cost))
+  flow = solver.min_cost_flow(source, sink, capacities, costs, @free_beds)
+  if flow.total == @free_beds { flow.edge_flows } else { none }
+}
+
+// Returns every girl's room, given what each edge carries.
+fn rooms_from(flows: [u32], layout: Layout, groups: [Group]) -> List<Size> {
+  var room_of = copy layout.room_of
+  for group in groups {
+    var places = List<Size>()
+    for entrance in group.entrances {
+      places.grow_by(Size(flows[entrance.staying] + flows[entrance.moving]), entrance.room)
+    }
+
+    share_out(layout.hostel, group.girls, places, edit room_of)
+  }
+
+  room_of.map(room => room else panic("the flow has a place for every girl"))
 }
 
 // Gives each girl one of the `places`, which is in her own room while any is left there.
