@@ -1,12 +1,23 @@
-// Works out a plan, one stage after another.
+// Works out a plan. `make_plan` runs these stages in order:
+//
+// 1. The fixed girls get their rooms, and the beds that are left have to be enough for the rest.
+// 2. A first draft gives everyone else a room that keeps the rules (separate.stet and pairs.stet).
+// 3. Annealing lowers that draft's cost (annealing.stet and swaps.stet).
+// 4. A rival draft with fewer moves replaces it if that costs less (rival.stet and fewest.stet).
+// 5. Each room's beds are given out (bunks.stet).
+// 6. The whole plan is checked against the rules (plan.stet).
+//
+// points.stet says what a draft costs. No stage after the second makes that higher.
+import random
+import ./annealing
 import ./apart { Requests }
 import ./bunks
 import ./draft { Draft }
 import ./hostel { Hostel }
-import ./improve
 import ./layout { Layout, fixed_rooms }
 import ./pairs
 import ./plan { Plan }
+import ./rival
 import ./separate
 import ./space { Shortage, Tally }
 
@@ -35,7 +46,7 @@ pub fn make_plan(
   hostel: Hostel,
   requests: Requests,
   allowed_moves: Size,
-  rounds: Int = improve.usual_rounds,
+  rounds: Int = annealing.usual_rounds,
 ) -> Plan {
   claim if succeeds {
     result.hostel == hostel and plan.keeps_the_rules(hostel, requests, result.beds)
@@ -50,39 +61,13 @@ pub fn make_plan(
 
   var layout = Layout(hostel, requests)
   place_fixed_girls(edit layout)
-  if layout.shortage() is some(left) {
-    if shortage_without_fixes(hostel) is some(shortage) { fail NoPlan.too_few_beds(shortage) }
-    fail NoPlan.too_few_left(left)
-  }
-
-  var draft = draft_for_late_girl(layout, allowed_moves) else first_draft(layout, allowed_moves)
-  improve.improve(edit draft, rounds)
-  plan.approve(hostel, requests, bunks.give_out(draft.layout))
-    else panic("every stage keeps the rules, so this is a bug")
-}
-
-// If all but one of the girls are settled, and she fits in without moving any, returns the draft
-// with the best room for her. No later stage makes a draft worse, so it takes no luck to keep it.
-fn draft_for_late_girl(take layout: Layout, allowed_moves: Size) -> Draft? {
-  keep_settled_girls(edit layout)
-  late = try layout.room_of.find(none)
-  if layout.room_of.count(room => room is none) > 1 { return none }
-  if layout.hostel.pupils[late].home_room is not none { return none }
-  var draft = Draft(layout, allowed_moves)
-  if pairs.place(edit draft, [late]) { draft } else { none }
-}
-
-fn first_draft(take layout: Layout, allowed_moves: Size) -> Draft {
-  match separate.place(edit layout, separate.usual_dead_end_limit) {
-    :found => {}
-    :impossible => fail NoPlan.cannot_keep_apart
-    :gave_up => fail NoPlan.gave_up
-  }
-
-  keep_settled_girls(edit layout)
-  var draft = Draft(layout, allowed_moves)
-  pairs.combine_into_rooms(edit draft)
-  draft
+  check_beds_are_enough(layout)
+  var draft = first_draft(layout, allowed_moves)
+  var rng = random.new(1)  // The same sheets always have to give the same lists.
+  annealing.improve(edit draft, edit rng, rounds)
+  rival.challenge(edit draft, edit rng, rounds)
+  beds = bunks.give_out(draft.layout)
+  plan.approve(hostel, requests, beds) else panic("every stage keeps the rules, so this is a bug")
 }
 
 // No later stage moves them. Fixes that clash with each other, or with a request, were refused as
@@ -96,6 +81,12 @@ fn place_fixed_girls(edit layout: Layout) {
   }
 }
 
+fn check_beds_are_enough(layout: Layout) {
+  left = layout.shortage() else return
+  if shortage_without_fixes(layout.hostel) is some(shortage) { fail NoPlan.too_few_beds(shortage) }
+  fail NoPlan.too_few_left(left)
+}
+
 fn shortage_without_fixes(hostel: Hostel) -> Shortage? {
   var girls = Tally {}, beds = Tally {}
   for pupil in hostel.pupils { girls.add_girls(1, pupil.needs) }
@@ -106,6 +97,48 @@ fn shortage_without_fixes(hostel: Hostel) -> Shortage? {
   }
 
   space.shortage(girls, beds)
+}
+
+// The girls who are named in a request usually go first, since they're the hardest to place. But
+// one late girl goes last if she can, or she might take a settled girl's place for nothing.
+fn first_draft(take layout: Layout, allowed_moves: Size) -> Draft {
+  if only_late_girl(layout) is some(late)
+      and draft_with_nobody_moved(layout, late, allowed_moves) is some(draft) {
+    return draft
+  }
+
+  draft_with_requests_first(layout, allowed_moves)
+}
+
+// If just one girl is neither settled nor fixed, returns her.
+fn only_late_girl(layout: Layout) -> Size? {
+  girls: List<Size> = List.filled_by(layout.room_of.size, girl => girl)
+  [late] = girls.filter(
+    girl => layout.room_of[girl] is none and layout.hostel.pupils[girl].home_room is none
+  ) else return none
+  late
+}
+
+// Leaves every settled girl at home, and gives the late one the best room that's left. Returns none
+// if that can't be done.
+fn draft_with_nobody_moved(take layout: Layout, late: Size, allowed_moves: Size) -> Draft? {
+  keep_settled_girls(edit layout)
+  if layout.room_of.count(room => room is none) > 1 { return none }
+  var draft = Draft(layout, allowed_moves)
+  if pairs.place(edit draft, [late]) { draft } else { none }
+}
+
+fn draft_with_requests_first(take layout: Layout, allowed_moves: Size) -> Draft {
+  match separate.place(edit layout, separate.usual_dead_end_limit) {
+    :found => {}
+    :impossible => fail NoPlan.cannot_keep_apart
+    :gave_up => fail NoPlan.gave_up
+  }
+
+  keep_settled_girls(edit layout)
+  var draft = Draft(layout, allowed_moves)
+  pairs.combine_into_rooms(edit draft)
+  draft
 }
 
 fn keep_settled_girls(edit layout: Layout) {

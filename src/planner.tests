@@ -1,4 +1,3 @@
-import random
 import ./apart
 import ./beds_sheet
 import ./cases {

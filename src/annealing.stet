@@ -1,25 +1,24 @@
 // Lowers a draft's cost by simulated annealing: it tries random changes, and at first also accepts
-// some that are worse, so as not to get stuck. The seed is fixed, so the same sheets always give
-// the same lists.
+// some that are worse, so as not to get stuck.
 import random { Rng }
 import ./draft { Draft }
-import ./fewest
 import ./points { Cost, Flaws }
 import ./swaps
 
+// In each round, it tries as many changes as there are girls.
 pub const usual_rounds = 5000
 
-// Each stage cools from one temperature to another. A temperature is about how much worse a change
+// Each pass cools from one temperature to another. A temperature is about how much worse a change
 // may be and still be accepted.
-table Stage | start: F64 | end: F64 {
+table Pass  | start: F64 | end: F64 {
   polish    | 60.0       | 2.0
   shake     | 100_000.0  | 2.0
   send_home | 500.0      | 100.0
 }
 
-// Polishing never adds a flaw. The other stages put a price on flaws, so that they can pass through
+// Polishing never adds a flaw. The other passes put a price on flaws, so that they can go through
 // them on the way to a better draft.
-fn Stage.accepts(self, before: Cost, after: Cost, tolerance: Int) -> Bool {
+fn Pass.accepts(self, before: Cost, after: Cost, tolerance: Int) -> Bool {
   without_senior = after.flaws.without_senior - before.flaws.without_senior
   extra_moves = after.flaws.extra_moves - before.flaws.extra_moves
   match self {
@@ -33,48 +32,33 @@ fn Stage.accepts(self, before: Cost, after: Cost, tolerance: Int) -> Bool {
   }
 }
 
-// In each round, it tries as many changes as there are girls.
-pub fn improve(edit draft: Draft, rounds: Int) {
+pub fn improve(edit draft: Draft, edit rng: Rng, rounds: Int) {
   if draft.layout.room_of.is_empty() { return }
-  var rng = random.new(1)
-  anneal(edit draft, edit rng, :polish, rounds)
+  polish(edit draft, edit rng, rounds)
 
   // Freeing a senior, or undoing a move, may take steps that each add a flaw.
   flaws = draft.cost().flaws
   if flaws != Flaws {} { anneal(edit draft, edit rng, :shake, rounds) }
   if draft.cost().flaws.extra_moves > 0 { anneal(edit draft, edit rng, :send_home, rounds) }
-  if draft.cost().flaws < flaws { anneal(edit draft, edit rng, :polish, rounds) }
-
-  // In a large dormitory, a better plan may be more steps away than annealing ever goes. If one
-  // with fewer moves is still better once it has had a brief chance to meet wishes, it's taken.
-  rooms = fewest.moves(draft.layout, flow_limit(draft, rounds)) else return
-  var rival = copy draft
-  rival.rearrange(rooms)
-  anneal(edit rival, edit rng, :polish, rounds / 10)
-  if rival.cost() < draft.cost() {
-    draft = rival
-    anneal(edit draft, edit rng, :polish, rounds)
-  }
+  if draft.cost().flaws < flaws { polish(edit draft, edit rng, rounds) }
 }
 
-// How many flows take a small part of the time that the annealing did. The more rooms there are,
-// the slower a flow is, and the smaller they are, the quicker the annealing.
-fn flow_limit(draft: Draft, rounds: Int) -> Int {
-  rounds * draft.layout.room_of.size / draft.layout.shapes.size.pow(2) / 2
+pub fn polish(edit draft: Draft, edit rng: Rng, rounds: Int) {
+  anneal(edit draft, edit rng, :polish, rounds)
 }
 
 // Ends with the best draft that it saw, which may be the one it was given.
-fn anneal(edit draft: Draft, edit rng: Rng, stage: Stage, rounds: Int) {
+fn anneal(edit draft: Draft, edit rng: Rng, pass: Pass, rounds: Int) {
   var best = copy draft.layout.room_of, lowest = draft.cost()
   for round in 0..rounds {
-    temperature = stage.start * (stage.end / stage.start).pow(F64(round) / F64(rounds))
+    temperature = pass.start * (pass.end / pass.start).pow(F64(round) / F64(rounds))
     for _ in 0..best.size {
       moves = swaps.propose(draft, edit rng)
       if moves.is_empty() { continue }
       tolerance =
         (-temperature * (1.0 - rng.float()).ln()).to_int() else panic("the logarithm is finite")
       before = draft.cost()
-      _ = swaps.attempt(edit draft, moves, after => stage.accepts(before, after, tolerance))
+      _ = swaps.attempt(edit draft, moves, after => pass.accepts(before, after, tolerance))
     }
 
     if draft.cost() < lowest {
