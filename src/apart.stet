@@ -4,6 +4,12 @@
 import ./hostel { Hostel }
 import ./sheet { BadRow, Row, Sheet }
 
+const columns = sheet.Columns {
+  required: ["pupil", "apart from"],
+  optional: ["note"],
+  never_cells: ["note"],
+}
+
 pub type Requests { pub readonly pairs: Set<(Size, Size)> }
 
 // A request binds both girls, whichever of them made it.
@@ -38,9 +44,7 @@ spec fn has_no_stray_name(row: Row, headings: [Text]) -> Bool {
   }
 }
 
-fn sheet_in(bytes: [u8]) -> Sheet {
-  sheet.read(bytes, ["pupil", "apart from"], optional: ["note"], never_cells: ["note"])
-}
+fn sheet_in(bytes: [u8]) -> Sheet { sheet.read(bytes, columns) }
 
 // Anything that might be a request but can't be read as one is a mistake, and is never skipped.
 pub fn read(bytes: [u8], hostel: Hostel) -> Requests {
@@ -85,8 +89,10 @@ pub fn read(bytes: [u8], hostel: Hostel) -> Requests {
   Requests { pairs }
 }
 
+// This stands in for the other sheets' `check_headings`. Here the matron has no columns of her own,
+// since a name could slip into one, but a column that's left empty does no harm.
 fn check_columns(row: Row, headings: [Text]) {
-  if headings.any(heading => is_unknown(heading) and not row.cell(heading).is_empty()) {
+  if headings.any(heading => not columns.has(heading) and not row.cell(heading).is_empty()) {
     fail BadRow { message: "only the columns pupil, apart from and note can be filled in" }
   }
 }
@@ -134,5 +140,3 @@ fn request_in(row: Row, girl_by_key: Map<Text, Size>) -> (Size, List<Size>) {
 
   (girl, others)
 }
-
-fn is_unknown(heading: Str) -> Bool { heading is not "pupil" | "apart from" | "note" }

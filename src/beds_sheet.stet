@@ -4,10 +4,9 @@ import ./sheet { BadRow, Row, Sheet }
 
 type Floor = numbered(u64) | upper
 
-const headings: [Str] = ["room", "floor", "bed", "bunk"]
-const optional_headings: [Str] = ["closed"]
+const columns = sheet.Columns { required: ["room", "floor", "bed", "bunk"], optional: ["closed"] }
 
-fn sheet_in(bytes: [u8]) -> Sheet { sheet.read(bytes, headings, optional: optional_headings) }
+fn sheet_in(bytes: [u8]) -> Sheet { sheet.read(bytes, columns) }
 
 pub fn read(bytes: [u8]) -> Building {
   // No column is passed over unless the matron has marked it. A blank heading has no cells.
@@ -18,7 +17,7 @@ pub fn read(bytes: [u8]) -> Building {
   }
 
   list = sheet_in(bytes)
-  list.check_headings(headings + optional_headings)
+  list.check_headings()
 
   var building = Building(), floors = List<Floor>()
   var room_by_key = Map<Text, Size>(), seen = Set<(Size, Text)>()

@@ -5,26 +5,25 @@ import ./plan { Plan }
 import ./sheet { BadRow, Row, Sheet }
 import ./study
 
-const headings: [Str] = ["name", "year", "role", "study", "needs", "wishes", "room", "bed"]
-const optional_headings: [Str] = ["fixed room", "fixed bed"]
+const columns = sheet.Columns {
+  required: ["name", "year", "role", "study", "needs", "wishes", "room", "bed"],
+  optional: ["fixed room", "fixed bed"],
+}
 
-fn roll_in(bytes: [u8]) -> Sheet { sheet.read(bytes, headings, optional: optional_headings) }
+fn sheet_in(bytes: [u8]) -> Sheet { sheet.read(bytes, columns) }
 
 pub fn read(bytes: [u8], building: Building) -> Hostel {
   // No column is passed over unless the matron has marked it. A blank heading has no cells.
   claim if succeeds {
-    every heading in roll_in(bytes).headings {
+    every heading in sheet_in(bytes).headings {
       heading is "name" | "year" | "role" | "study" | "needs" | "wishes" | "room" | "bed"
         or heading is "fixed room" | "fixed bed" | ""
         or heading.starts_with("#")
     }
   }
 
-  roll = roll_in(bytes)
-  roll.check_headings(
-    headings + optional_headings,
-    advice: ". Requests to be kept apart go in the confidential sheet",
-  )
+  roll = sheet_in(bytes)
+  roll.check_headings(advice: ". Requests to be kept apart go in the confidential sheet")
 
   // A wish may name a girl whose row comes later.
   var girl_by_key = Map<Text, Size>()
@@ -60,7 +59,7 @@ pub fn read(bytes: [u8], building: Building) -> Hostel {
       year: year_in(row),
       role: role_in(row),
       study: hours_in(row),
-      needs: needs_in(row, roll.heading_after("needs")),
+      needs: needs_in(row, roll.own_column_after("needs")),
       wishes: wishes_in(row, girl, girl_by_key),
       home_room,
       home_bed,
@@ -76,7 +75,7 @@ pub fn read(bytes: [u8], building: Building) -> Hostel {
 
 // Returns the sheet that the plan was made from, with each girl settled in her new room and bed.
 pub fn with_plan(bytes: [u8], plan: Plan) -> Text {
-  roll = roll_in(bytes) catch _ { panic("the plan was made from this sheet") }
+  roll = sheet_in(bytes) catch _ { panic("the plan was made from this sheet") }
   var changes = List<sheet.Change>()
   for girl, row in roll.rows {
     bed = plan.hostel.beds[plan.beds[girl]]
@@ -118,7 +117,7 @@ table need_called(key: Str) -> Need? {
   else                       => none
 }
 
-fn needs_in(row: Row, next_heading: Text?) -> Needs {
+fn needs_in(row: Row, own_column_after: Text?) -> Needs {
   needs = row.items("needs").map(
     item => need_called(sheet.key(item))
       else fail row.unexpected("needs", "low, ground, low;ground or blank")
@@ -126,9 +125,7 @@ fn needs_in(row: Row, next_heading: Text?) -> Needs {
 
   // A comma in place of a ; pushes her second need into the next column, which may never be read.
   if not needs.is_empty()
-      and next_heading is some(next)
-      and not headings.has(next)
-      and not optional_headings.has(next)
+      and own_column_after is some(next)
       and row.items(next)
         .any(item => need_called(sheet.key(item)) is some(stray) and not needs.has(stray)) {
     fail BadRow {

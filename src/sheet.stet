@@ -9,9 +9,17 @@ pub data Mistakes { all: List<Mistake> }
 // What's wrong with the row that is being read.
 pub data BadRow { message: Text }
 
+// The headings that a sheet's reader knows, as keys. A sheet has to have all of the `required`
+// ones, so that a misspelled one can't hide a column. `never_cells` are those optional headings
+// that no row would have as a cell, so they can't be part of a hidden row.
+pub data Columns { required: List<Text>, optional: List<Text> = [], never_cells: List<Text> = [] }
+
+pub fn Columns.has(self, heading: Text) -> Bool { @required.has(heading) or @optional.has(heading) }
+
 pub type Row { pub readonly number: Size, cells: Map<Text, Text> }
 
 pub type Sheet {
+  pub readonly columns: Columns,
   pub readonly headings: List<Text>,  // Each is the `key` of a cell in `first_line`.
   pub readonly rows: List<Row>,
   first_line: Line,
@@ -39,10 +47,8 @@ pub fn mistake_in(row: Int, message: Str) -> Mistakes {
   Mistakes { all: [Mistake { row, message }] }
 }
 
-// The sheet has to have all of the `required` headings, so that a misspelled one can't hide a
-// column. Neither those nor the `optional` ones may be repeated. `never_cells` are those optional
-// headings that no row would have as a cell, so they can't be part of a hidden row.
-pub fn read(bytes: [u8], required: [Str], optional: [Str] = [], never_cells: [Str] = []) -> Sheet {
+// Headings that aren't among the `columns` are left to the caller, which may use `check_headings`.
+pub fn read(bytes: [u8], columns: Columns) -> Sheet {
   text = bytes.utf8() else fail mistake_in(1, "the file isn't UTF-8 text: save it as \"CSV UTF-8\"")
   lines = filled_lines(text) catch csv.ParseError(e) {
     fail mistake_in(e.line, e.kind.message().text())
@@ -50,17 +56,17 @@ pub fn read(bytes: [u8], required: [Str], optional: [Str] = [], never_cells: [St
 
   [first, ..] = lines else fail mistake_in(
     1,
-    "the file is empty, but needs the headings {required.map(name => "{name}").join(", ")}",
+    "the file is empty, but needs the headings {columns.required.join(", ")}",
   )
 
   headings = first.cells.map(heading => key(heading))
-  for name in required {
-    if not headings.any(heading => heading == name) {
+  for name in columns.required {
+    if not headings.has(name) {
       fail mistake_in(first.number, "no column is headed \"{name}\"")
     }
   }
 
-  for name in required + optional {
+  for name in columns.required + columns.optional {
     if headings.count(heading => heading == name) > 1 {
       fail mistake_in(first.number, "more than one column is headed \"{name}\"")
     }
@@ -69,23 +75,24 @@ pub fn read(bytes: [u8], required: [Str], optional: [Str] = [], never_cells: [St
   // A stray quote in the last heading, and another in the first cell below, make more headings of
   // the rest of that row. No row then reaches the last column, though a spreadsheet's all do.
   if first.last_broken is some(at)
-      and could_be_rest_of_row(headings[at + 1..], required, never_cells)
+      and could_be_rest_of_row(headings[at + 1..], columns)
       and lines[1..].all(line => line.cells.size < headings.size) {
     fail mistake_in(first.number, hidden_row)
   }
 
   Sheet {
-    rows: lines[1..].map(line => row_under(headings, required, line.number, line.cells)),
+    columns,
+    rows: lines[1..].map(line => row_under(headings, columns, line.number, line.cells)),
     headings,
     first_line: first,
     text,
   }
 }
 
-fn could_be_rest_of_row(headings: [Text], required: [Str], never_cells: [Str]) -> Bool {
-  1 + headings.size >= required.size
+fn could_be_rest_of_row(headings: [Text], columns: Columns) -> Bool {
+  1 + headings.size >= columns.required.size
     and headings.any(heading => not heading.is_empty())
-    and not (required + never_cells).any(name => headings.has(name))
+    and not (columns.required + columns.never_cells).any(name => headings.has(name))
 }
 
 // Only the headings decide the separator, since the cells below them have lists with semicolons.
@@ -125,7 +132,7 @@ fn filled_lines(text: Str) -> List<Line> {
   lines
 }
 
-fn row_under(headings: [Text], required: [Str], number: Size, cells: [Text]) -> Row {
+fn row_under(headings: [Text], columns: Columns, number: Size, cells: [Text]) -> Row {
   advice = "put ; between the items of a list, not a comma"
   var row = Row { number, cells: Map() }
   for at, cell in cells {
@@ -136,7 +143,7 @@ fn row_under(headings: [Text], required: [Str], number: Size, cells: [Text]) -> 
 
     // A stray comma pushes the later cells along. In a required column they then make no sense, but
     // in any other they'd be lost, and the only sign is a blank cell too many.
-    if cells.size > headings.size and not required.any(name => name == headings[at]) {
+    if cells.size > headings.size and not columns.required.has(headings[at]) {
       fail mistake_in(number, "the row has more cells than there are headings: {advice}")
     }
 
@@ -149,15 +156,18 @@ fn row_under(headings: [Text], required: [Str], number: Size, cells: [Text]) -> 
 }
 
 // A misspelled heading can't be told from one of the matron's own by its words, so hers have to be
-// marked. `advice` ends each message.
-pub fn Sheet.check_headings(self, known: [Str], advice: Str = "") {
+// marked.
+fn is_matrons_own(heading: Str) -> Bool { heading.starts_with("#") }
+
+// Refuses each heading that's neither known nor the matron's own. `advice` ends each message.
+pub fn Sheet.check_headings(self, advice: Str = "") {
   claim succeeds == every heading in @headings {
-    known.has(heading) or heading.is_empty() or heading.starts_with("#")
+    @columns.has(heading) or heading.is_empty() or heading.starts_with("#")
   }
 
   var all = List<Mistake>()
   for at, heading in @headings {
-    if known.has(heading) or heading.is_empty() or heading.starts_with("#") { continue }
+    if @columns.has(heading) or heading.is_empty() or is_matrons_own(heading) { continue }
     all.push(Mistake {
       row: @first_line.number,
       message: "the heading \"{@first_line.cells[at]}\" isn't known: correct it, or mark a column of your own with #{advice}",
@@ -167,8 +177,10 @@ pub fn Sheet.check_headings(self, known: [Str], advice: Str = "") {
   if not all.is_empty() { fail Mistakes { all } }
 }
 
-pub fn Sheet.heading_after(self, heading: Str) -> Text? {
-  @headings.get((try @headings.find(heading)) + 1)
+// Returns the heading of the next column, if that's one of the matron's own.
+pub fn Sheet.own_column_after(self, heading: Str) -> Text? {
+  next = try @headings.get((try @headings.find(heading)) + 1)
+  if is_matrons_own(next) { next } else { none }
 }
 
 // A new value for one of a sheet's cells.

@@ -4,12 +4,14 @@ import ./hostel { Building, Hostel }
 import ./pupils_sheet
 import ./samples { hostel_of, mistakes_of, stray_quote }
 
+const two_columns = Columns { required: ["name", "wishes"] }
+
 fn names_and_wishes(text: Str) -> List<Text> {
-  read(text, ["name", "wishes"]).rows
+  read(text, two_columns).rows
     .map(row => "{row.number} {row.cell("name")}: {row.items("wishes").join("+")}")
 }
 
-fn mistakes(bytes: [u8]) -> List<Text> { mistakes_of(() => read(bytes, ["name", "wishes"])) }
+fn mistakes(bytes: [u8]) -> List<Text> { mistakes_of(() => read(bytes, two_columns)) }
 
 test "reads what spreadsheets write" {
   text = each(
@@ -39,7 +41,7 @@ test "refuses a sheet that could be misread" {
 }
 
 test "a label can't hold a terminal's control codes" {
-  row = read("name\nAsha\u{1b}[2J\n", ["name"]).rows[0]
+  row = read("name\nAsha\u{1b}[2J\n", Columns { required: ["name"] }).rows[0]
   expect row.label("name") fails BadRow { .. }
 }
 
