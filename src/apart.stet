@@ -66,26 +66,31 @@ pub fn read(bytes: [u8], hostel: Hostel) -> Requests {
 
   list = sheet_in(bytes)
   girl_by_key = sheet.index(hostel.pupils.map(pupil => pupil.name))
-  var pairs = Set<(Size, Size)>(), mistakes = List<sheet.Mistake>()
-  for at, row in list.rows {
-    invariant if mistakes.is_empty() {
-      every done in list.rows[..at] {
-        has_all_of(pairs, hostel, done) and has_no_stray_name(done, list.headings)
+  var pairs = Set<(Size, Size)>()
+
+  // The proof counts the rows, since the claims only hold if every one of them is accepted.
+  spec var seen = 0
+  spec var accepted = 0
+  list.each_row(row => {
+    invariant 0 <= accepted <= seen <= list.rows.size
+      and if accepted == seen {
+        every done in list.rows[..seen] {
+          has_all_of(pairs, hostel, done) and has_no_stray_name(done, list.headings)
+        }
       }
-    }
 
-    {
-      check_columns(row, list.headings)
-      check_note(row)
-      (girl, others) = request_in(row, girl_by_key)
-      check_fixes(hostel, girl, others)
-      pairs.extend(others.map(other => (girl, other)))
-    } catch bad {
-      mistakes.push(sheet.Mistake { row: row.number, message: bad.message })
-    }
-  }
+    prove seen < list.rows.size and identical(row, list.rows[seen])
+    spec seen += 1
+    check_columns(row, list.headings)
+    check_note(row)
+    (girl, others) = request_in(row, girl_by_key)
+    check_fixes(hostel, girl, others)
+    pairs.extend(others.map(other => (girl, other)))
+    spec accepted += 1
+  })
 
-  if not mistakes.is_empty() { fail sheet.Mistakes { all: mistakes } }
+  prove seen == list.rows.size
+  prove accepted == seen
   Requests { pairs }
 }
 

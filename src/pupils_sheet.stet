@@ -26,11 +26,7 @@ pub fn read(bytes: [u8], building: Building) -> Hostel {
   roll.check_headings(advice: ". Requests to be kept apart go in the confidential sheet")
 
   // A wish may name a girl whose row comes later.
-  var girl_by_key = Map<Text, Size>()
-  for girl, row in roll.rows {
-    _ = girl_by_key.get_or_insert(sheet.key(row.cell("name")), girl)
-  }
-
+  girl_by_key = sheet.index(roll.rows.map(row => row.cell("name")))
   room_by_key = sheet.index(building.rooms.map(room => room.name))
 
   var pupils = List<Pupil>(), taken_beds = Set<Size>()

@@ -32,12 +32,12 @@ data Line { number: Size, cells: List<Text>, last_broken: Size? }
 // Returns what two spellings of a name have in common, if they differ only in case or spacing.
 pub fn key(name: Str) -> Text { unicode.name_key(tidy(name)) }
 
-// Returns the position of each name, by its key.
+// Returns the position of each name, by its key. A name that's repeated gets its first position.
 pub fn index(names: [Text]) -> Map<Text, Size> {
   claim every found, at in result { at < names.size and key(names[at]) == found }
 
   var positions = Map<Text, Size>()
-  for at, name in names { positions[key(name)] = at }
+  for at, name in names { _ = positions.get_or_insert(key(name), at) }
   positions
 }
 

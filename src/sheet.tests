@@ -26,6 +26,7 @@ test "reads what spreadsheets write" {
 
 expect names_and_wishes("name,wishes\n\nAsha\n") == ["3 Asha: "]
 expect key("  ASHA   Juma") == key("Asha Juma")
+expect index(["Asha", "Zuri", "ASHA"]).get(key("asha")) == 0
 
 test "refuses a sheet that could be misread" {
   expect mistakes("") == ["1: the file is empty, but needs the headings name, wishes"]
