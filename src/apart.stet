@@ -4,11 +4,7 @@
 import ./hostel { Hostel }
 import ./sheet { BadRow, Row, Sheet }
 
-const columns = sheet.Columns {
-  required: ["pupil", "apart from"],
-  optional: ["note"],
-  never_cells: ["note"],
-}
+const columns = sheet.Columns { required: ["pupil", "apart from"], optional: ["note"] }
 
 pub type Requests { pub readonly pairs: Set<(Size, Size)> }
 

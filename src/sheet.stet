@@ -1,6 +1,7 @@
 // Reads a CSV file that a person keeps in a spreadsheet, and says which rows are wrong.
 import csv
 import unicode
+import ./stray_quotes
 
 // `row` is the number that a spreadsheet shows beside the row.
 pub data Mistake { row: Int, message: Text }
@@ -10,9 +11,8 @@ pub data Mistakes { all: List<Mistake> }
 pub data BadRow { message: Text }
 
 // The headings that a sheet's reader knows, as keys. A sheet has to have all of the `required`
-// ones, so that a misspelled one can't hide a column. `never_cells` are those optional headings
-// that no row would have as a cell, so they can't be part of a hidden row.
-pub data Columns { required: List<Text>, optional: List<Text> = [], never_cells: List<Text> = [] }
+// ones, so that a misspelled one can't hide a column.
+pub data Columns { required: List<Text>, optional: List<Text> = [] }
 
 pub fn Columns.has(self, heading: Text) -> Bool { @required.has(heading) or @optional.has(heading) }
 
@@ -26,8 +26,9 @@ pub type Sheet {
   text: Text,
 }
 
-// A row before it's put under the headings. `last_broken` is its last cell that had a line break.
-data Line { number: Size, cells: List<Text>, last_broken: Size? }
+// A row before it's put under the headings. `cells` have been tidied, which turns line breaks and
+// tabs into spaces, and `typed` has them as they were.
+pub data Line { number: Size, cells: List<Text>, typed: List<Text> }
 
 // Returns what two spellings of a name have in common, if they differ only in case or spacing.
 pub fn key(name: Str) -> Text { unicode.name_key(tidy(name)) }
@@ -72,14 +73,7 @@ pub fn read(bytes: [u8], columns: Columns) -> Sheet {
     }
   }
 
-  // A stray quote in the last heading, and another in the first cell below, make more headings of
-  // the rest of that row. No row then reaches the last column, though a spreadsheet's all do.
-  if first.last_broken is some(at)
-      and could_be_rest_of_row(headings[at + 1..], columns)
-      and lines[1..].all(line => line.cells.size < headings.size) {
-    fail mistake_in(first.number, hidden_row)
-  }
-
+  stray_quotes.check_first_line(first, headings, lines[1..], columns)
   Sheet {
     columns,
     rows: lines[1..].map(line => row_under(headings, columns, line.number, line.cells)),
@@ -87,12 +81,6 @@ pub fn read(bytes: [u8], columns: Columns) -> Sheet {
     first_line: first,
     text,
   }
-}
-
-fn could_be_rest_of_row(headings: [Text], columns: Columns) -> Bool {
-  1 + headings.size >= columns.required.size
-    and headings.any(heading => not heading.is_empty())
-    and not (columns.required + columns.never_cells).any(name => headings.has(name))
 }
 
 // Only the headings decide the separator, since the cells below them have lists with semicolons.
@@ -109,24 +97,14 @@ fn can_read_first_row(text: Str, separator: csv.Separator) -> Bool {
   reader.next() catch _ { false }
 }
 
-fn has_line_break(cell: Str) -> Bool { cell.has('\n') or cell.has('\r') }
-
-const hidden_row = "a cell runs over several lines, and may hide a row: look for a stray \", or put the cell on one line"
-
 fn filled_lines(text: Str) -> List<Line> {
   separator = separator_of(text)
   var reader = csv.reader(text, separator), lines = List<Line>()
   while reader.next() {
-    // Two stray quotes, such as ditto marks, make one cell of the rows between them. This has to
-    // come before `tidy`, which turns line breaks and tabs into spaces.
-    if reader.row.any(cell => has_line_break(cell) and cell.has(separator)) {
-      fail mistake_in(reader.row_number, hidden_row)
-    }
-
     cells = reader.row.map(cell => tidy(csv.unescape_formula(cell)))
-    if cells.all(cell => cell.is_empty()) { continue }
-    last_broken = reader.row.find_last_where(cell => has_line_break(cell))
-    lines.push(Line { number: reader.row_number, cells, last_broken })
+    line = Line { number: reader.row_number, cells, typed: reader.row }
+    stray_quotes.check_cells(line, separator)
+    if line.cells.any(cell => not cell.is_empty()) { lines.push(line) }
   }
 
   lines
