@@ -16,14 +16,11 @@ pub fn give_out(layout: Layout) -> List<Size> {
 // bunk that another girl needs.
 fn give_out_in_room(hostel: Hostel, room: Size, members: [Size], edit beds: [Size?]) {
   for girl in members { beds[girl] = hostel.pupils[girl].fix?.bed }
-  fixed_beds = members.filter_map(girl => beds[girl])
   girls = members.filter(girl => beds[girl] is none)
 
-  open = hostel.rooms[room].beds.filter(
-    bed => not hostel.beds[bed].is_closed and not fixed_beds.has(bed)
-  )
-  var low = open.filter(bed => hostel.beds[bed].is_low)
-  var high = open.filter(bed => not hostel.beds[bed].is_low)
+  unfixed = hostel.rooms[room].beds.filter(bed => hostel.can_give_out(bed))
+  var low = unfixed.filter(bed => hostel.beds[bed].is_low)
+  var high = unfixed.filter(bed => not hostel.beds[bed].is_low)
   var spare_low = low.size - girls.count(girl => hostel.pupils[girl].needs.low_bunk)
 
   for girl in girls {

@@ -85,8 +85,11 @@ fn links_in(layout: Layout) -> List<List<Link>> {
 fn room_of_low_bunk(hostel: Hostel, pupil: Pupil) -> Size? {
   number = try pupil.home_bed
   bed = hostel.beds[number]
-  if not bed.is_low or bed.is_closed or pupil.fix?.bed is not none { return none }
-  if hostel.pupils.any(other => other.fix?.bed == number) { none } else { bed.room }
+  if bed.is_low and pupil.fix?.bed is none and hostel.can_give_out(number) {
+    bed.room
+  } else {
+    none
+  }
 }
 
 pub fn Draft.cost(self) -> Cost {

@@ -24,7 +24,7 @@ pub fn check(pupil: Pupil, above: [Pupil], building: Building) {
     }
   }
 
-  open = room.beds.filter(bed => not building.beds[bed].is_closed)
+  open = room.open_beds(building.beds)
   if above.count(other => other.fix?.room == fix.room) >= open.size {
     fail BadRow {
       message: "room {room.name} has {open.size.with_noun("open bed", "open beds")}, too few for her and the girls fixed there above",

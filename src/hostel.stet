@@ -5,6 +5,11 @@ import ./study
 pub data Room { name: Text, is_ground: Bool, beds: List<Size> }
 pub data Bed { room: Size, name: Text, is_low: Bool, is_closed: Bool = false }
 
+// `beds` has all of the building's. A bed that's fixed for a girl is still open.
+pub fn Room.open_beds(self, beds: [Bed]) -> List<Size> {
+  @beds.filter(bed => not beds[bed].is_closed)
+}
+
 // The check of a plan goes by each bed's `room`, and the search and the bed lists by each room's
 // `beds`. So a room has to list the beds that are in it, once each, and no others.
 pub spec fn rooms_list_their_beds(rooms: [Room], beds: [Bed]) -> Bool {
@@ -70,4 +75,14 @@ pub type Hostel {
 
 pub fn Hostel.new(building: Building, take pupils: List<Pupil>) -> Hostel {
   Hostel { rooms: building.rooms, beds: building.beds, pupils }
+}
+
+// Returns the girl whom the matron has fixed in this bed. The pupils' sheet refuses a second one.
+pub fn Hostel.fixed_in(self, bed: Size) -> read Pupil? {
+  @pupils.first_where(pupil => pupil.fix?.bed == bed)
+}
+
+// Whether it's up to the planner who has this bed, since it's neither closed nor fixed for a girl.
+pub fn Hostel.can_give_out(self, bed: Size) -> Bool {
+  not @beds[bed].is_closed and @fixed_in(bed) is none
 }

@@ -3,7 +3,7 @@
 part proofs/layout
 
 import ./apart { Requests }
-import ./hostel { Hostel, Pupil }
+import ./hostel { Hostel, Pupil, Room }
 import ./plan
 import ./rooming { Rooming, Rules, can_finish }
 import ./space { Kind, Shortage, Tally }
@@ -90,12 +90,7 @@ pub fn Layout.new(hostel: Hostel, requests: Requests) -> Layout {
   }
 
   kept_from = kept_from_each(requests, hostel.pupils.size)
-  shapes = hostel.rooms.map(room => Shape {
-    beds: room.beds.count(bed => not hostel.beds[bed].is_closed),
-    low_beds: room.beds.count(bed => can_meet_a_low_need(hostel, bed)),
-    is_ground: room.is_ground,
-  })
-
+  shapes = hostel.rooms.map(room => shape_of(hostel, room))
   room_of = List<Size?>.filled(hostel.pupils.size, none)
   members = List.filled(shapes.size, List<Size>())
   low_needed = List.filled(shapes.size, 0)
@@ -121,11 +116,24 @@ pub fn Layout.new(hostel: Hostel, requests: Requests) -> Layout {
   Layout { hostel, shapes, kept_from, room_of, members, low_needed, waiting, free }
 }
 
-// A low bunk that's fixed for a girl who doesn't need one is no more use than a high one.
+// A fixed girl counts among her room's members, so her bed counts among its beds.
+fn shape_of(hostel: Hostel, room: Room) -> Shape {
+  claim result.beds == room.beds.count(bed => not hostel.beds[bed].is_closed)
+    and result.low_beds == open_low_beds(hostel, room)
+    and result.is_ground == room.is_ground
+
+  open = room.open_beds(hostel.beds)
+  Shape {
+    beds: open.size,
+    low_beds: open.count(bed => can_meet_a_low_need(hostel, bed)),
+    is_ground: room.is_ground,
+  }
+}
+
+// An open low bunk can, even if it's fixed for a girl who needs one, since her need is counted too.
+// If it's fixed for one who doesn't, it's no more use than a high one.
 fn can_meet_a_low_need(hostel: Hostel, bed: Size) -> Bool {
-  hostel.beds[bed].is_low
-    and not hostel.beds[bed].is_closed
-    and not hostel.pupils.any(pupil => pupil.fix?.bed == bed and not pupil.needs.low_bunk)
+  hostel.beds[bed].is_low and (hostel.fixed_in(bed)?.needs.low_bunk else true)
 }
 
 fn kept_from_each(requests: Requests, girls: Size) -> List<List<Size>> {

@@ -87,13 +87,13 @@ fn check_beds_are_enough(layout: Layout) {
   fail NoPlan.too_few_left(left)
 }
 
+// Unlike a layout, this counts every girl and every open bed, fixed or not.
 fn shortage_without_fixes(hostel: Hostel) -> Shortage? {
   var girls = Tally {}, beds = Tally {}
   for pupil in hostel.pupils { girls.add_girls(1, pupil.needs) }
-  for bed in hostel.beds {
-    if not bed.is_closed {
-      beds.add_beds(1, Int(bed.is_low), hostel.rooms[bed.room].is_ground)
-    }
+  for room in hostel.rooms {
+    open = room.open_beds(hostel.beds)
+    beds.add_beds(open.size, open.count(bed => hostel.beds[bed].is_low), room.is_ground)
   }
 
   space.shortage(girls, beds)

@@ -55,13 +55,17 @@ spec fn rooming_of(hostel: Hostel, beds: [Size]) -> Rooming {
   Rooming { room_of: beds.map(bed => hostel.beds.get(bed)?.room) }
 }
 
+spec fn open_low_beds(hostel: Hostel, room: Room) -> Int {
+  room.beds.count(bed => not hostel.beds[bed].is_closed and can_meet_a_low_need(hostel, bed))
+}
+
 // A room's girls each have one of its open beds, so there are no more girls than those.
 proof fn beds_limit_girls(hostel: Hostel, requests: Requests, beds: [Size], room: Size) {
   require plan.keeps_the_rules(hostel, requests, beds), room < hostel.rooms.size
   claim count_girls(hostel.pupils, rooming_of(hostel, beds).room_of, room, :any_bed)
     <= hostel.rooms[room].beds.count(bed => not hostel.beds[bed].is_closed)
   claim count_girls(hostel.pupils, rooming_of(hostel, beds).room_of, room, :low)
-    <= hostel.rooms[room].beds.count(bed => can_meet_a_low_need(hostel, bed))
+    <= open_low_beds(hostel, hostel.rooms[room])
 
   room_of = rooming_of(hostel, beds).room_of
   open = hostel.rooms[room].beds.filter(bed => not hostel.beds[bed].is_closed)
@@ -75,7 +79,9 @@ proof fn beds_limit_girls(hostel: Hostel, requests: Requests, beds: [Size], room
     room,
     :low,
     beds,
-    hostel.rooms[room].beds.filter(bed => can_meet_a_low_need(hostel, bed)),
+    hostel.rooms[room].beds.filter(
+      bed => not hostel.beds[bed].is_closed and can_meet_a_low_need(hostel, bed)
+    ),
   )
 }
 
@@ -110,7 +116,7 @@ proof fn a_plan_is_a_rooming(hostel: Hostel, requests: Requests, beds: [Size], r
     rules.kept_from.size == beds.size
   require every number, room in hostel.rooms {
     rules.shapes[number].beds == room.beds.count(bed => not hostel.beds[bed].is_closed)
-      and rules.shapes[number].low_beds == room.beds.count(bed => can_meet_a_low_need(hostel, bed))
+      and rules.shapes[number].low_beds == open_low_beds(hostel, room)
       and rules.shapes[number].is_ground == room.is_ground
   }
 
