@@ -8,8 +8,6 @@ pub type Hours { slots: u64 = 0 }
 
 pub Hours is Equal
 
-pub fn Hours.any() -> Hours { Hours {} }
-
 // Reads spans such as "19:00-21:30". One that ends before it starts runs past midnight.
 pub fn parse(spans: [Text]) -> Hours? {
   var slots: u64 = 0
