@@ -2,7 +2,7 @@
 """Measures how often the built program misses a senior, or moves girls needlessly, in dormitories.
 
 Run it as `PROGRAM=tmp/main slow/moves.py`. It takes about ten minutes for 200 hostels of each kind,
-or give it another number. README.md has what it printed.
+or give it another number.
 """
 import itertools
 import os
