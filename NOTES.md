@@ -9,12 +9,9 @@
 6. The report names every two girls who would both rather be together, unless they're kept apart.
 7. The matron is never told that no plan exists when one keeps every fix, closed bed, need and
    request.
-8. Quote marks never make a girl, a bed or a request vanish: the row is read, or the run stops.
-   The owner has accepted one limit to this, since a cell with just a line break is still read. Say
-   that in the beds' or the pupils' sheet one stray `"` opens a line's last cell, and another ends the
-   next line's first cell. The two lines are then one row. That's noticed, unless they leave off so
-   many cells that the second fits into columns of the matron's own. These could be Asha and Neema,
-   or Asha alone with an address and a number, and nothing tells which:
+8. Quote marks never make a girl, a bed or a request vanish: the row is read, or the run stops. The
+   owner has accepted one exception, which is among the limits in README.md. These lines could be Asha
+   and Neema, or Asha alone with an address and a number, and nothing tells which:
 
        name,year,role,study,needs,wishes,room,bed,# village,# phone
        Asha,2,,,,,,,"Moshi
@@ -32,68 +29,42 @@
     from a roommate who doesn't, and the report lists that change of bed.
 
 ## Other rules
-- A senior is a returning pupil whom the matron marks as willing, and only for newcomers in an
-  earlier year than hers. So a willing girl in year 4 isn't a senior to a newcomer in year 5.
-- Two girls "would both rather be together" when each ranks the other above everyone in her own room.
-  The other mutual wishes that weren't met are listed after those pairs.
-- Only the bed lists are posted. The report shows more of the wishes, so it's for the matron.
-- The bed lists end with "Friends who asked to share", unless it would be empty. It has a row for each
-  two girls who would both rather be together, and gives no reason and no ranks. The girl who's
-  earlier in the pupils' sheet comes first, and the rows are in that order, by her and then her friend.
-- Such a row says `cannot share` if no room has two open beds that meet those two girls' own needs and
-  fixes, and otherwise `waiting`. Full rooms, other girls' fixes, seniors and the allowance of moves
-  don't count.
-- Girls who are kept apart are in different rooms, which may be next door to each other.
-- If two girls wish for each other and are also to be kept apart, the request wins, and the report
-  leaves the pair out, so that nobody is prompted to put them together.
-- Friends who are kept apart are posted as they'd be with no request, even as `waiting`, and the matron
-  tells them herself. So the wall can have more pairs than the report, and the two mustn't be shown
-  side by side.
-- One in ten of the settled girls may be moved, or two if that's more. The matron can choose another
-  number. A fix, a closed bed, a need, a request or a senior for a newcomer can take it higher.
-- After fixes, closed beds, needs and requests, the order is: a senior for as many newcomers as
-  possible, then no more moves than are allowed, and then wishes, study hours and years. No amount of
-  a later one makes up for an earlier. src/points.stet has the weights of the last three.
-- So a senior for a newcomer is worth any number of moves, even with `--moves 0`. Two whole
-  dormitories may be exchanged so that one more newcomer has a senior.
-- The search may give up, or miss the best plan, as README.md says. Without requests, it never gives
-  up.
-- A move that a fix, a closed bed, a need, a request or a senior calls for uses up the allowance too.
-  A change of bed within a room doesn't.
-- A girl whose bed is closed, or is fixed for another, is still settled in that room.
-- Taking the pupils' rows in order, a fix is a mistake if it can't be kept along with the fixes above
-  it, given those girls' needs and hers. The message names the room. A row that's refused doesn't
-  count against the rows below it.
-- A request between two girls who are fixed in one room is a mistake in the confidential sheet.
+These are the ones that neither SPEC.md nor README.md gives.
+
+### Rooms and beds
+- Girls who are kept apart are in different rooms, even if they wish for each other. The rooms may be
+  next door.
+- Every settled girl who changes rooms uses up the allowance of moves, whatever the cause, and even if
+  her bed is closed or fixed for another. A change of bed within a room doesn't.
+- A settled girl who stays in her room keeps her bed, unless it's closed, she needs a low bunk or is
+  fixed in another bed, or another girl needs hers or is fixed in it. Spare low bunks go to the youngest.
+- A room counts as shared if it has two or more open beds.
+- Study hours are compared by the half hour, and a half hour counts if she studies in any part of it.
+
+### The lists and the report
+- The bed lists mark a willing senior only if she has a newcomer to look after.
+- A row under "Friends who asked to share" gives no reason and no ranks. The girl who's earlier in the
+  pupils' sheet comes first, and the rows are in that order, by her and then her friend.
+- The report always ends with the fixed girls, in the order of the pupils' sheet, or with `none`.
+
+### The sheets
+- No known heading may be repeated, even an optional one. A row with a note has to have a request too.
+- A row may leave off its last cells, but a cell that seems to have been pushed along by a stray comma
+  is a mistake. That's a cell with no heading, a second need in a column of the matron's own that
+  follows `needs`, or any filled cell outside the required columns in a row with more cells than there
+  are headings, even if the extra ones are blank.
+- A heading with just a line break is a mistake if what follows it could be the rest of a row that two
+  stray quotes have hidden. That's when the later headings aren't all blank, none is a required one or
+  the confidential sheet's `note`, there are at least as many as the required columns less one, and no
+  row reaches the last of them.
+
+### Messages
+- Each unknown heading in the beds' or pupils' sheet has a message of its own. Stray quotes, a missing
+  or repeated heading, and a cell with no heading are reported first.
+- Fixes are tried in the order of the pupils' rows, given those girls' needs. The message for one that
+  can't be kept names the room, and a row that's refused doesn't count against those below it.
+- A message about the confidential sheet gives the row, and never a girl's name or a room's. A request
+  between two girls who are fixed in one room is a mistake in that sheet.
 - A message that there's no plan names no girl, and counts only open beds. If those would be enough
   but for the fixes, it counts the girls who aren't fixed and the beds that are left for them. If any
   girl is fixed, it says that a fixed place may be the cause.
-- The report always ends with the fixed girls, in the order of the pupils' sheet, or with `none`. The
-  posted lists don't say who's fixed, though a fix can be the cause of a `cannot share`.
-- A mutual wish counts three times as much as one that isn't returned.
-- A girl isn't left alone in a shared room without a reason. A room is shared if it has two or more
-  open beds.
-- Study hours are compared by the half hour, and a half hour counts if she studies in any part of it.
-- A settled girl who stays in her room keeps her bed, unless it's closed, she needs a low bunk or is
-  fixed in another bed, or another girl needs hers or is fixed in it. Spare low bunks go to the youngest.
-- The bed lists mark a willing senior only if she has a newcomer to look after.
-- Names match whatever their case and spacing. A name that matches no pupil is a mistake, and stops
-  the run, even in a wish for a girl who has left.
-- The confidential sheet may only add `note`, so that a request in a stray column can't be missed.
-- Each unknown heading in the beds' or pupils' sheet has a message of its own. Stray quotes, a missing
-  or repeated heading, and a cell with no heading are reported first.
-- A heading with just a line break is a mistake if what follows it could be the rest of a row: it's
-  all headings of the matron's own, there are as many as the sheet's required columns less one, or
-  more, and no row reaches the last of them. That's how two stray quotes can hide the first row.
-  Here unknown headings, `closed`, `fixed room` and `fixed bed` count as her own, since a row could
-  have those words.
-- There may be only one column each of `closed`, `fixed room`, `fixed bed` and `note`. A row with a
-  note has to have a request too.
-- A row may leave off its last cells, though a stray comma in such a row can push a wish or a need
-  into a column of the matron's own, unnoticed.
-- If a column of the matron's own follows `needs`, a second need in it is a mistake, since a comma in
-  place of a `;` puts it there.
-- A row with more cells than there are headings is a mistake, even if the extra ones are blank, when
-  it has something in an optional column or in one of the matron's own.
-- A message about the confidential sheet gives the row, and never a girl's name or a room's.
-- `--post` and `--save` refuse to write over an input, or over each other.
