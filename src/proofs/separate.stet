@@ -45,8 +45,8 @@ proof fn twins_can_be_skipped(layout: Layout, girl: Size, rooms: [Size], kept: [
       }
     }
   } by {
-    nobody_is_in(layout, room)
-    nobody_is_in(layout, other)  // The exchange needs both rooms to be empty.
+    nobody_is_in(layout, room)   // The exchange needs this room to be empty,
+    nobody_is_in(layout, other)  // and this one too.
     rooming.empty_rooms_are_alike(layout.rules(), layout.room_of, girl, room, other)
   }
 }
